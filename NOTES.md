@@ -1,0 +1,16 @@
+# Notes
+
+## Open questions
+- SPEC.md ends a job when the mix runs out. What if every wall reaches full height first? The job
+  ends there too, and the rest of the mix is never pumped, so it's neither wall nor waste.
+- Is a slumped layer waste? It's counted as wall. It bulges to half its height, and weighs the same.
+
+## Rules that must always hold
+1. A layer has a weak seam exactly when I came back to that same cell too late, counted to the tick.
+2. A wall slumps when the weight above one of its layers exceeds that layer's strength, and at no
+   other time.
+3. Every litre that I pump ends up as wall or as waste, and I can't pump more than I was given.
+4. The hose clogs only if I leave the flow shut for too long, and then it always does.
+5. When the plan shows a cell as ready, printing on it does no damage.
+6. The side views show every slump and every seam, even in an inside wall.
+7. Every house can be printed without a flaw from the mix that comes with it.
