@@ -1,0 +1,93 @@
+// A floor plan: a grid of cells seen from above, with north at the top.
+
+// The height of a finished wall, in layers.
+pub const wall_layers = 6
+
+// A window is printed only as far as its sill, and a doorway isn't printed at all.
+pub table Tile | layers: Size {
+  floor        | 0
+  wall         | wall_layers
+  window       | 2
+  door         | 0
+}
+
+pub table Direction | dx: Int | dy: Int {
+  north             | 0       | -1
+  east              | 1       | 0
+  south             | 0       | 1
+  west              | -1      | 0
+}
+
+pub data Spot { x: Int, y: Int }
+
+pub fn Spot.toward(self, direction: Direction) -> Spot {
+  Spot { x: @x + direction.dx, y: @y + direction.dy }
+}
+
+// The largest plan that fits on a terminal of 80 by 24.
+pub const max_width = 14
+pub const max_depth = 9
+
+type Width = Int where 1 <= it <= max_width
+type Depth = Int where 1 <= it <= max_depth
+
+pub type Plan {
+  pub readonly width: Width,
+  pub readonly depth: Depth,
+  pub readonly tiles: List<Tile>,
+} where tiles.size == width * depth
+
+// Reads a drawing with a row of text for each row of cells. The drawings are part of the program,
+// so a bad one is a bug.
+pub fn Plan.new(drawing: Str) -> Plan {
+  rows = drawing.lines()
+  width = rows[0].size
+  if rows.any(row => row.size != width) { panic("a plan's rows differ in length") }
+
+  var tiles = List<Tile>()
+  for row in rows {
+    for symbol in row.chars {
+      tiles.push(tile_for(symbol) else panic("a plan has a bad symbol"))
+    }
+  }
+
+  Plan { width, depth: rows.size, tiles }
+}
+
+table tile_for(symbol: Char) -> Tile? {
+  '.'  => :floor
+  '#'  => :wall
+  'W'  => :window
+  'D'  => :door
+  else => none
+}
+
+pub fn Plan.has(self, spot: Spot) -> Bool { 0 <= spot.x < @width and 0 <= spot.y < @depth }
+
+// Returns the cell's position in `tiles`, or in any other list with an item for each cell.
+pub fn Plan.index(self, spot: Spot) -> Size {
+  require @has(spot)
+  claim result < @tiles.size
+
+  spot.y * @width + spot.x
+}
+
+// The ground beyond the plan's edge counts as floor.
+pub fn Plan.tile(self, spot: Spot) -> Tile {
+  if @has(spot) { @tiles[@index(spot)] } else { :floor }
+}
+
+// The track is the line of the walls, which runs on through doors and windows.
+pub fn Plan.is_track(self, spot: Spot) -> Bool { @tile(spot) is not :floor }
+
+// Returns the cells of the track, in reading order.
+pub fn Plan.track(self) -> List<Spot> {
+  List
+    .filled_by(@tiles.size, i => Spot { x: i % @width, y: i / @width })
+    .filter(spot => @is_track(spot))
+}
+
+// A junction is a cell where three or four walls meet.
+pub fn Plan.is_junction(self, spot: Spot) -> Bool {
+  @is_track(spot) and Direction.all.count(way => @is_track(spot.toward(way))) >= 3
+}
