@@ -14,3 +14,8 @@
 5. When the plan shows a cell as ready, printing on it does no damage.
 6. The side views show every slump and every seam, even in an inside wall.
 7. Every house can be printed without a flaw from the mix that comes with it.
+
+## Other rules
+- Only the latest turn is remembered, and it's forgotten when the nozzle stops.
+- With the flow shut, a turn waits for a wall up to four cells ahead. If there's none, the nozzle
+  leaves the wall at once. It never leaves the rectangle around the house.

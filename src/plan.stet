@@ -18,6 +18,8 @@ pub table Direction | dx: Int | dy: Int {
   west              | -1      | 0
 }
 
+pub fn Direction.is_horizontal(self) -> Bool { @dy == 0 }
+
 pub data Spot { x: Int, y: Int }
 
 pub fn Spot.toward(self, direction: Direction) -> Spot {

@@ -1,0 +1,56 @@
+// Steering. A terminal can't time a key to one cell, so a turn may be asked for early.
+import ./plan { Direction, Plan, Spot }
+
+// With the flow shut, a turn waits only for a wall that branches off within this many cells.
+const turn_reach = 4
+
+// `heading` is none while the nozzle stands still, and `turn` is one that it has yet to take.
+pub data Nozzle { spot: Spot, heading: Direction? = none, turn: Direction? = none }
+
+// Moves one cell, or stops if there's no way on. Returns whether it moved.
+pub fn Nozzle.step(edit self, plan: Plan, is_flowing: Bool) -> Bool {
+  claim if plan.has(old @spot) { plan.has(@spot) }
+  claim if result {
+    (@spot.x - old @spot.x).abs() + (@spot.y - old @spot.y).abs() == 1
+  } else {
+    @spot == old @spot
+  }
+
+  if @turn is some(way) and @can_turn(plan, way, is_flowing) {
+    self = Nozzle { spot: @spot.toward(way), heading: way }
+  } else if @heading is some(way) and rolls_on(plan, @spot, way) {
+    @spot = @spot.toward(way)
+  } else {
+    self = Nozzle { spot: @spot }
+  }
+
+  @heading is not none
+}
+
+// A nozzle that's left alone stops at the end of a wall, or at the edge of the site.
+fn rolls_on(plan: Plan, spot: Spot, way: Direction) -> Bool {
+  next = spot.toward(way)
+  if plan.is_track(spot) { plan.is_track(next) } else { plan.has(next) }
+}
+
+fn Nozzle.can_turn(self, plan: Plan, way: Direction, is_flowing: Bool) -> Bool {
+  next = @spot.toward(way)
+  if plan.is_track(next) { return true }
+  if is_flowing and plan.is_track(@spot) { return false }
+  plan.has(next) and not @is_near_branch(plan, way)
+}
+
+// Returns whether the nozzle is about to reach a wall that goes off to that side.
+fn Nozzle.is_near_branch(self, plan: Plan, side: Direction) -> Bool {
+  heading = @heading else return false
+  if heading.is_horizontal() == side.is_horizontal() { return false }
+
+  var spot = @spot
+  for _ in 0..turn_reach {
+    if not rolls_on(plan, spot, heading) { return false }
+    spot = spot.toward(heading)
+    if plan.is_track(spot) and plan.is_track(spot.toward(side)) { return true }
+  }
+
+  false
+}
