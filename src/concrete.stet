@@ -72,7 +72,7 @@ pub fn Stack.is_too_cold(self, now: Ticks) -> Bool {
 
 // Adds a layer. This is the only time that anything can slump, since concrete never gets weaker.
 pub fn Stack.print(edit self, now: Ticks) {
-  require @is_before(now)
+  proved require @is_before(now)
   claim is_printed_on(old self, self, now)
 
   // A cell that's shown as ready takes no damage.

@@ -79,6 +79,9 @@ pub fn Plan.tile(self, spot: Spot) -> Tile {
   if @has(spot) { @tiles[@index(spot)] } else { :floor }
 }
 
+// Returns the number of layers in the finished house, over all of its cells.
+pub fn Plan.volume(self) -> Size { @tiles.sum(tile => tile.layers) }
+
 // The track is the line of the walls, which runs on through doors and windows.
 pub fn Plan.is_track(self, spot: Spot) -> Bool { @tile(spot) is not :floor }
 

@@ -1,0 +1,125 @@
+// One attempt at printing a house, tick by tick.
+import ./concrete { Stack, Ticks, is_printed_on }
+import ./nozzle { Nozzle }
+import ./plan { Direction, Plan, Spot }
+
+// One litre makes one layer on one cell.
+pub type Litres = Size
+
+pub type Gear = Int where 1 <= it <= 5
+
+// The ticks that the nozzle takes to cross a cell. The pump keeps pace with it.
+pub table ticks_per_cell(gear: Gear) -> Ticks {
+  1    => 11
+  2    => 7
+  3    => 5
+  4    => 4
+  else => 3
+}
+
+// `age` is the number of ticks since the cell was last printed.
+pub type Mishap = slump(age: Ticks) | seam(age: Ticks) | spill | puddle
+
+pub type Job {
+  pub readonly plan: Plan,
+  pub readonly stacks: List<Stack>,  // one for each of the plan's tiles
+  pub readonly batch: Litres,
+  pub readonly mix: Litres,  // what's left of the batch
+  pub readonly waste: Litres = 0,
+  pub readonly now: Ticks = 0,
+  pub readonly nozzle: Nozzle = Nozzle { spot: Spot { x: 0, y: 0 } },
+  pub readonly gear: Gear = 3,
+  pub readonly is_open: Bool = true,
+  since_step: Ticks = 0,
+}
+  claim @stacks.size == @plan.tiles.size and @plan.has(@nozzle.spot)
+  claim every stack in @stacks { stack.is_before(@now) }
+  // All concrete that's pumped is either wall or waste.
+  claim @batch - @mix == @stacks.sum(stack => stack.height()) + @waste
+  // Nothing is built above the plan, in a doorway or on the floor.
+  claim every i in 0..@stacks.size { @stacks[i].height() <= @plan.tiles[i].layers }
+  // The controls don't touch the clock or the concrete.
+  claim every method except [tick, pump] {
+    @now == old @now and @stacks == old @stacks and @mix == old @mix
+  }
+
+pub fn Job.new(take plan: Plan, batch: Litres) -> Job {
+  claim result.batch == batch and result.mix == batch
+
+  Job { stacks: List.filled(plan.tiles.size, Stack.new()), plan, batch, mix: batch }
+}
+
+pub fn Job.wall(self) -> Litres {
+  claim result + @waste + @mix == @batch
+
+  @stacks.sum(stack => stack.height())
+}
+
+pub fn Job.stack(self, spot: Spot) -> read Stack { @stacks[@plan.index(spot)] }
+
+pub fn Job.needs_layer(self, spot: Spot) -> Bool { @stack(spot).height() < @plan.tile(spot).layers }
+
+pub fn Job.is_complete(self) -> Bool { @wall() == @plan.volume() }
+
+pub fn Job.is_over(self) -> Bool { @mix == 0 or @is_complete() }
+
+pub fn Job.steer(edit self, way: Direction) { @nozzle.turn = way }
+
+pub fn Job.toggle_flow(edit self) { @is_open = not @is_open }
+
+pub fn Job.shift_up(edit self) { @gear = Gear.of(@gear + 1) else @gear }
+
+pub fn Job.shift_down(edit self) { @gear = Gear.of(@gear - 1) else @gear }
+
+// Runs the job for one tick, and returns what went wrong in it.
+pub fn Job.tick(edit self) -> Mishap? {
+  claim if (old self).is_over() { identical(self, old self) } else { @now == old @now + 1 }
+  claim @batch == old @batch and @plan == old @plan and old @mix - 1 <= @mix <= old @mix
+
+  // The cell that an open nozzle has just entered gets the layer that it needs, stamped with this
+  // tick. Nothing else changes in any wall.
+  claim every i in 0..@stacks.size {
+    if @is_open
+        and @nozzle.spot != old @nozzle.spot
+        and i == @plan.index(@nozzle.spot)
+        and (old @stacks)[i].height() < @plan.tiles[i].layers {
+      is_printed_on((old @stacks)[i], @stacks[i], @now)
+    } else {
+      @stacks[i] == (old @stacks)[i]
+    }
+  }
+
+  if @is_over() { return none }
+  @now += 1
+  @since_step += 1
+  if @since_step < ticks_per_cell(@gear) { return none }
+
+  @since_step = 0
+  has_moved = @nozzle.step(@plan, @is_open)
+  if @is_open { @pump(has_moved) } else { none }
+}
+
+// Pumps one litre onto the cell under the nozzle.
+fn Job.pump(edit self, has_moved: Bool) -> Mishap? {
+  require @mix > 0
+
+  if not has_moved or not @needs_layer(@nozzle.spot) {
+    @mix -= 1
+    @waste += 1
+    return if has_moved { :spill } else { :puddle }
+  }
+
+  @mix -= 1
+  edit stack = @stacks[@plan.index(@nozzle.spot)]
+  mishap = damage(stack, @now)
+  stack.print(@now)
+  mishap
+}
+
+// Returns what a new layer would do to this stack.
+fn damage(stack: Stack, now: Ticks) -> Mishap? {
+  age = try stack.age(now)
+  if stack.is_too_soft(now) { return :slump(age) }
+  if stack.is_too_cold(now) { return :seam(age) }
+  none
+}

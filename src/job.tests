@@ -1,0 +1,83 @@
+// A corridor of wall with a doorway in it.
+fn corridor(batch: Litres = 100) -> Job { Job(Plan("###D#\n....."), batch) }
+
+// Returns what went wrong in that time.
+fn Job.run(edit self, ticks: Int) -> List<Mishap> {
+  var mishaps = List<Mishap>()
+  for _ in 0..ticks {
+    if @tick() is some(mishap) { mishaps.push(mishap) }
+  }
+
+  mishaps
+}
+
+fn Job.heights(self) -> List<Size> { @stacks[..5].map(stack => stack.height()) }
+
+test "each cell that the nozzle enters gets a layer, and a doorway gets a spill" {
+  var job = corridor()
+  job.steer(:east)
+  expect job.run(20) == [:spill]
+  expect job.heights() == [0, 1, 1, 0, 1]
+  expect job.stacks[2].layers[0].printed_at == 10
+  expect (job.wall(), job.waste, job.mix) == (3, 1, 96)
+}
+
+test "an open nozzle that stands still wastes a litre at each step" {
+  var job = corridor()
+  expect job.run(10) == [:puddle, :puddle]
+  expect (job.wall(), job.waste, job.mix) == (0, 2, 98)
+}
+
+test "a shut nozzle moves without pumping" {
+  var job = corridor()
+  job.toggle_flow()
+  job.steer(:east)
+  expect job.run(20) == [] and job.nozzle.spot.x == 4 and job.mix == 100
+}
+
+test "doubling back squashes the fresh bead" {
+  var job = corridor()
+  job.steer(:east)
+  _ = job.run(10)
+  job.steer(:west)
+  expect job.run(5) == [:slump(10)]
+  expect job.stacks[1].layers[0].is_slumped
+}
+
+test "a cell's age runs from its own last layer" {
+  var job = corridor()
+  job.steer(:east)
+  _ = job.run(315)
+  job.steer(:west)
+  expect job.run(20) == [:spill, :seam(315), :seam(325)]
+  expect job.stacks[0].layers[0].is_sound()
+}
+
+test "a wall at full height takes no more" {
+  var job = Job(Plan("#W"), 100)
+  for _ in 0..3 {
+    for way in [Direction.east, Direction.west] {
+      job.steer(way)
+      _ = job.run(5)
+    }
+  }
+
+  expect job.stacks.map(stack => stack.height()) == [3, 2] and job.waste == 1
+}
+
+test "the gears stop at the slowest and the fastest" {
+  var slow = corridor(), fast = corridor()
+  for _ in 0..9 {
+    slow.shift_down()
+    fast.shift_up()
+  }
+
+  expect slow.run(33).size == 3 and fast.run(33).size == 11
+}
+
+test "the job is over when the mix runs out" {
+  var job = corridor(2)
+  job.steer(:east)
+  _ = job.run(100)
+  expect job.is_over() and not job.is_complete() and job.now == 10
+}
