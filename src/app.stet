@@ -1,6 +1,48 @@
 // The state of the interface, and what the player can do to it.
+import ./concrete { Ticks, ticks_per_second }
 import ./houses { House }
+import ./job { Job, Mishap }
+import ./plan { Direction }
 
-pub type App { pub readonly house: House = :shed }
+const notice_ticks = 3 * ticks_per_second
 
-pub fn App.new() -> App { App {} }
+// A job's clock runs only while it's `printing`.
+pub type Stage = waiting | printing | paused | finished
+
+data Notice { mishap: Mishap, at: Ticks }
+
+pub type App {
+  pub readonly house: House,
+  pub job: Job,
+  pub readonly stage: Stage = :waiting,
+  notice: Notice? = none,
+}
+
+pub fn App.new() -> App { App { house: :shed, job: House.shed.job() } }
+
+pub fn App.restart(edit self) { self = App { house: @house, job: @house.job() } }
+
+// Steering also starts the clock.
+pub fn App.steer(edit self, way: Direction) {
+  @job.steer(way)
+  @stage = :printing
+}
+
+pub fn App.toggle_pause(edit self) {
+  @stage = match @stage {
+    :printing => :paused
+    :paused => :printing
+    :waiting | :finished => @stage
+  }
+}
+
+pub fn App.tick(edit self) {
+  if @job.tick() is some(mishap) { @notice = Notice { mishap, at: @job.now } }
+  if @job.is_over() { @stage = :finished }
+}
+
+// Returns the latest mishap, for a few seconds after it.
+pub fn App.recent_mishap(self) -> Mishap? {
+  notice = try @notice
+  if @job.now - notice.at < notice_ticks { notice.mishap } else { none }
+}

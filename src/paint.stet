@@ -9,12 +9,23 @@ pub const screen_rows = 24
 pub const cell_columns = 4
 pub const cell_rows = 2
 
+// The panel of gauges, at the right of the screen.
+pub const panel_column = 60
+const panel_width = 19
+
 pub const night = Color.numbered(234)
 pub const blueprint = Color.numbered(24)
 pub const chalk = Color.numbered(254)
 pub const gray = Color.numbered(245)
 pub const timber = Color.numbered(137)
 pub const glass = Color.numbered(117)
+pub const cement = Color.numbered(250)
+pub const wet = Color.numbered(95)
+pub const green = Color.numbered(71)
+pub const amber = Color.numbered(221)
+pub const frost = Color.numbered(111)
+pub const rust = Color.numbered(209)
+pub const red = Color.numbered(160)
 
 pub fn ink(color: Color, background: Color = night) -> Style { Style { color, background } }
 
@@ -37,4 +48,32 @@ pub fn key_help(edit screen: Frame, keys: [(Str, Str)]) {
     screen.put(column, screen_rows - 1, action, faint)
     column += action.char_count() + 2
   }
+}
+
+// Draws one entry of a legend, and returns the column for the next.
+pub fn swatch(
+  edit screen: Frame,
+  column: Int,
+  row: Int,
+  sample: Str,
+  style: Style,
+  meaning: Str,
+) -> Int {
+  screen.put(column, row, sample, style)
+  screen.put(column + sample.char_count() + 1, row, meaning, faint)
+  column + sample.char_count() + meaning.char_count() + 3
+}
+
+// Draws a row of the panel, with a label at its left and a value at its right.
+pub fn reading(edit screen: Frame, row: Int, label: Str, value: Str) {
+  screen.put(panel_column, row, label, faint)
+  screen.put(panel_column + panel_width - value.char_count(), row, value, heading)
+}
+
+// Draws a bar across the panel. It's empty only when the amount is 0.
+pub fn bar(edit screen: Frame, row: Int, amount: Size, whole: Size, color: Color) {
+  require amount <= whole and whole > 0
+
+  screen.put(panel_column, row, "·".repeat(panel_width), faint)
+  screen.put(panel_column, row, "█".repeat((amount * panel_width).ceil_div(whole)), ink(color))
 }

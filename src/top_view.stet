@@ -1,16 +1,50 @@
 // Draws the site from above.
-import extra/tui { Frame, Style }
+import extra/tui { Color, Frame, Style }
+import ./concrete { Stack, Ticks, ticks_per_second }
+import ./job { Job }
+import ./nozzle { Nozzle }
 import ./paint { cell_columns, cell_rows, ink }
-import ./plan { Plan, Spot, Tile, max_depth, max_width }
+import ./plan { Direction, Plan, Spot, max_depth, max_width }
+
+// A cell is shown as drying for this long before it goes cold.
+const warning_ticks = 3 * ticks_per_second
+
+// How a printed cell would take another layer.
+pub table Cure | texture: Str | color: Color {
+  soft         | "~~~~"       | paint.wet
+  ready        | "    "       | paint.green
+  drying       | " !! "       | paint.amber
+  cold         | "////"       | paint.frost
+}
+
+pub fn cure(stack: Stack, now: Ticks) -> Cure {
+  claim if result is :ready | :drying { not stack.is_too_soft(now) and not stack.is_too_cold(now) }
+
+  if stack.is_too_soft(now) { return :soft }
+  if stack.is_too_cold(now) { return :cold }
+  if stack.is_too_cold(now + warning_ticks) { :drying } else { :ready }
+}
 
 // What one cell looks like.
 data Patch { top: Text, bottom: Text, style: Style }
 
-pub fn draw(edit screen: Frame, plan: Plan) {
-  for spot in plan.track() {
-    put_patch(edit screen, plan, spot, bare_patch(plan.tile(spot)))
-  }
+pub fn draw(edit screen: Frame, job: Job) {
+  for spot in job.plan.track() { put_patch(edit screen, job.plan, spot, patch_at(job, spot)) }
+  put_patch(edit screen, job.plan, job.nozzle.spot, nozzle_patch(job.nozzle, job.is_open))
 }
+
+pub fn draw_legend(edit screen: Frame, row: Int) {
+  var column = 1
+  for state in Cure.all {
+    column = paint.swatch(edit screen, column, row, state.texture, on(state.color), state.name)
+  }
+
+  column = paint.swatch(edit screen, column, row, "====", on(paint.cement), "done")
+  column = paint.swatch(edit screen, column, row, "≈", paint.plain, "slump")
+  _ = paint.swatch(edit screen, column, row, "╍", paint.plain, "seam")
+}
+
+fn on(background: Color) -> Style { ink(paint.night, background) }
 
 // The plan is centered in the room that the largest one would take.
 fn put_patch(edit screen: Frame, plan: Plan, spot: Spot, patch: Patch) {
@@ -20,11 +54,56 @@ fn put_patch(edit screen: Frame, plan: Plan, spot: Spot, patch: Patch) {
   screen.put(column, row + 1, patch.bottom, patch.style)
 }
 
-fn bare_patch(tile: Tile) -> Patch {
-  match tile {
+fn patch_at(job: Job, spot: Spot) -> Patch {
+  stack = job.stack(spot)
+  tile = job.plan.tile(spot)
+  if stack.height() == 0 { return bare_patch(job.plan, spot) }
+
+  slump = if stack.layers.any(layer => layer.is_slumped) { "≈" } else { " " }
+  seam = if stack.layers.any(layer => layer.has_seam) { "╍" } else { " " }
+  bottom = "{slump}{stack.height()}{seam} "
+  if job.needs_layer(spot) {
+    state = cure(stack, job.now)
+    Patch { top: state.texture, bottom, style: on(state.color) }
+  } else if tile is :window {
+    Patch { top: label(job.plan, spot, "sill"), bottom, style: ink(paint.glass) }
+  } else {
+    Patch { top: "====", bottom, style: on(paint.cement) }
+  }
+}
+
+fn bare_patch(plan: Plan, spot: Spot) -> Patch {
+  unprinted = ink(paint.glass, paint.blueprint)
+  match plan.tile(spot) {
     :floor => Patch { top: "    ", bottom: "    ", style: paint.plain }
-    :wall => Patch { top: " .  ", bottom: "   .", style: ink(paint.glass, paint.blueprint) }
-    :window => Patch { top: "sill", bottom: "   .", style: ink(paint.glass, paint.blueprint) }
-    :door => Patch { top: "door", bottom: "╌╌╌╌", style: ink(paint.timber) }
+    :wall => Patch { top: " .  ", bottom: "   .", style: unprinted }
+    :window => Patch { top: label(plan, spot, "sill"), bottom: "╌╌╌╌", style: unprinted }
+    :door => Patch { top: label(plan, spot, "door"), bottom: "╌╌╌╌", style: ink(paint.timber) }
+  }
+}
+
+// An opening is named on its first cell alone.
+fn label(plan: Plan, spot: Spot, name: Str) -> Text {
+  is_first =
+    [Direction.north, Direction.west].all(way => plan.tile(spot.toward(way)) != plan.tile(spot))
+  if is_first { name } else { "╌╌╌╌" }
+}
+
+table arrow(way: Direction?) -> Str {
+  some(:north) => "▲"
+  some(:east)  => "►"
+  some(:south) => "▼"
+  some(:west)  => "◄"
+  none         => "■"
+}
+
+// The arrow shows the turn that's waiting, if there is one.
+fn nozzle_patch(nozzle: Nozzle, is_open: Bool) -> Patch {
+  mark = arrow(nozzle.turn else nozzle.heading).repeat(2)
+  if is_open {
+    style = Style { ..ink(paint.chalk, paint.red), bold: true }
+    Patch { top: "╔{mark}╗", bottom: "╚══╝", style }
+  } else {
+    Patch { top: "┌{mark}┐", bottom: "└──┘", style: on(paint.chalk) }
   }
 }

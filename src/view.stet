@@ -1,18 +1,24 @@
 // Which screen is showing, and what each key does.
 import extra/term_ui as ui
-import extra/tui { Frame }
+import extra/tui { Frame, Key }
 import ./app { App }
+import ./concrete { ticks_per_second }
+import ./job_screen
 import ./paint { screen_columns, screen_rows }
-import ./top_view
+import ./plan { Direction }
+
+const tick_time = 1s / ticks_per_second
 
 // This runs again after every key or timer, so the state changes only inside a handler.
 pub fn show(edit app: App) {
-  if ui.is_pressed(:char('q')) { ui.quit() }
+  if is_letter_pressed('q') { ui.quit() }
 
+  // The game stands still while the window is too small to show it.
   ui.with_size((columns, rows) => {
     if columns < screen_columns or rows < screen_rows {
       ui.text("Make the window at least {screen_columns} by {screen_rows}, or press q to quit.")
     } else {
+      handle_events(edit app)
       left = (columns - screen_columns) / 2
       top = (rows - screen_rows) / 2
       ui.canvas((edit frame) => frame.put_frame(left, top, draw(app)))
@@ -22,8 +28,45 @@ pub fn show(edit app: App) {
 
 fn draw(app: App) -> Frame {
   var screen = paint.blank_screen()
-  screen.put(1, 0, app.house.title, paint.heading)
-  top_view.draw(edit screen, app.house.plan())
-  paint.key_help(edit screen, [("q", "quit")])
+  job_screen.draw(edit screen, app)
   screen
+}
+
+fn handle_events(edit app: App) {
+  match app.stage {
+    :waiting | :printing | :paused => handle_driving(edit app)
+    :finished => {}
+  }
+
+  if is_letter_pressed('r') { app.restart() }
+  if app.stage is :printing and ui.every("tick", tick_time) { app.tick() }
+}
+
+fn handle_driving(edit app: App) {
+  if pressed_direction() is some(way) { app.steer(way) }
+  if ui.is_pressed(:char(' ')) { app.job.toggle_flow() }
+  if is_letter_pressed('z') { app.job.shift_down() }
+  if is_letter_pressed('c') { app.job.shift_up() }
+  if is_letter_pressed('p') { app.toggle_pause() }
+}
+
+table steering_keys(way: Direction) -> (Key, Char) {
+  :north => (:up, 'k')
+  :east  => (:right, 'l')
+  :south => (:down, 'j')
+  :west  => (:left, 'h')
+}
+
+fn pressed_direction() -> Direction? {
+  for way in Direction.all {
+    (arrow, letter) = steering_keys(way)
+    if ui.is_pressed(arrow) or is_letter_pressed(letter) { return way }
+  }
+
+  none
+}
+
+// Caps Lock makes no difference.
+fn is_letter_pressed(letter: Char) -> Bool {
+  ui.is_pressed(:char(letter)) or ui.is_pressed(:char(letter.upper_ascii()))
 }

@@ -8,6 +8,35 @@ fn Player.look(edit self) -> Text {
   @session.render((edit provider) => with ui.View = edit provider { show(edit app) }).text()
 }
 
+fn Player.press(edit self, keys: Str) {
+  _ = @look()
+  @session.send_keys(keys)
+  _ = @look()
+}
+
+// A real terminal's resize is drawn at once, before any more time passes.
+fn Player.resize(edit self, columns: Int, rows: Int) {
+  @session.resize((columns, rows))
+  _ = @look()
+}
+
+fn Player.wait(edit self, ticks: Int) {
+  for _ in 0..ticks {
+    @session.advance(50ms)
+    _ = @look()
+  }
+}
+
+// Returns whether the panel has this reading.
+fn Player.reads(edit self, label: Str, value: Str) -> Bool {
+  @look().lines().any(line => line.ends_with(label + value.pad_start(19 - label.size)))
+}
+
+const up = "\x1b[A"
+const down = "\x1b[B"
+const right = "\x1b[C"
+const left = "\x1b[D"
+
 test "the screen shows the plan and the keys" {
   var player = Player {}
   screen = player.look()
@@ -17,4 +46,44 @@ test "the screen shows the plan and the keys" {
 test "a window that's too small says so" {
   var player = Player { session: ui.Session.new(each((79, 24), (80, 23))) }
   expect player.look().contains("at least 80 by 24")
+}
+
+test "the clock waits for the first move, and then ticks 20 times a second" {
+  var player = Player {}
+  player.wait(10)
+  expect player.reads("Tick", "0")
+  player.press(each(right, "l", "L"))
+  player.wait(20)
+  expect player.reads("Tick", "20")
+    and player.reads("Wall", "4 of 160 L")
+    and player.reads("Mix", "180 L")
+}
+
+test "the clock stops while the game is paused or the window is too small" {
+  var player = Player {}
+  player.press(right + "p")
+  player.wait(10)
+  player.press("p")
+  player.resize(40, 10)
+  player.wait(10)
+  player.resize(100, 30)
+  player.wait(3)
+  expect player.app.job.now == 3
+}
+
+test "the flow and the speed have keys" {
+  var player = Player {}
+  player.press(" ccz")
+  expect player.reads("Flow", "SHUT") and player.reads("Speed", "4 of 5")
+}
+
+test "a slump is reported with its ticks, and r starts again" {
+  var player = Player {}
+  player.press(down)
+  player.wait(15)
+  player.press(up)
+  player.wait(5)
+  expect player.look().contains("Slump! Back after 10 ticks") and player.reads("soft", "15 ticks")
+  player.press("r")
+  expect player.reads("Wall", "0 of 160 L")
 }

@@ -1,0 +1,74 @@
+// The screen while a house is being printed: the site, the gauges beside it, and a message.
+import extra/tui { Color, Frame }
+import ./app { App }
+import ./concrete { bond_limit }
+import ./job { Job, Mishap }
+import ./paint { ink, panel_column }
+import ./top_view
+
+pub fn draw(edit screen: Frame, app: App) {
+  screen.put(1, 0, app.house.title, paint.heading)
+  top_view.draw(edit screen, app.job)
+  draw_gauges(edit screen, app.job)
+
+  (text, color) = message(app)
+  screen.put(1, 21, text, ink(color))
+  top_view.draw_legend(edit screen, 22)
+  paint.key_help(edit screen, [
+    ("←↑↓→", "steer"),
+    ("space", "flow"),
+    ("z", "slower"),
+    ("c", "faster"),
+    ("p", "pause"),
+    ("r", "retry"),
+    ("q", "quit"),
+  ])
+}
+
+fn draw_gauges(edit screen: Frame, job: Job) {
+  paint.reading(edit screen, 0, "Tick", "{job.now}")
+  paint.reading(edit screen, 2, "Mix", "{job.mix} L")
+  paint.bar(edit screen, 3, job.mix, job.batch, paint.cement)
+  paint.reading(edit screen, 4, "Wall", "{job.wall()} of {job.plan.volume()} L")
+  paint.reading(edit screen, 5, "Waste", "{job.waste} L")
+
+  paint.reading(edit screen, 7, "Speed", "{job.gear} of 5")
+  paint.bar(edit screen, 8, job.gear, 5, paint.glass)
+  paint.reading(edit screen, 10, "Flow", if job.is_open { "open" } else { "SHUT" })
+  draw_cell_ahead(edit screen, job)
+}
+
+// Shows the age of the cell that the nozzle is heading for.
+fn draw_cell_ahead(edit screen: Frame, job: Job) {
+  screen.put(panel_column, 14, "Cell ahead", paint.faint)
+  way = job.nozzle.heading else return
+  spot = job.nozzle.spot.toward(way)
+  if not job.plan.has(spot) or not job.needs_layer(spot) { return }
+
+  age = job.stack(spot).age(job.now) else return
+  state = top_view.cure(job.stack(spot), job.now)
+  paint.reading(edit screen, 15, state.name, age.with_noun("tick", "ticks"))
+  paint.bar(edit screen, 16, min(age, bond_limit), bond_limit, state.color)
+}
+
+fn message(app: App) -> (Text, Color) {
+  match app.stage {
+    :waiting => ("Set off with an arrow key. Come back to each cell while it's green.", paint.chalk)
+    :paused => ("Paused. Press p or steer to go on.", paint.chalk)
+    :printing => if app.recent_mishap() is some(mishap) {
+      warning(mishap)
+    } else {
+      ("", paint.gray)
+    }
+    :finished => ("The job is over.", paint.chalk)
+  }
+}
+
+fn warning(mishap: Mishap) -> (Text, Color) {
+  match mishap {
+    :slump(age) => ("Slump! Back after {age} ticks, and the wall was too soft.", paint.rust)
+    :seam(age) => ("Weak seam! Back after {age} ticks, and {bond_limit} is the limit.", paint.frost)
+    :spill => ("Spilled: that cell needs no concrete.", paint.amber)
+    :puddle => ("Standing still with the flow open. Steer, or shut it.", paint.amber)
+  }
+}
