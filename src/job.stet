@@ -1,5 +1,6 @@
 // One attempt at printing a house, tick by tick.
 import ./concrete { Stack, Ticks, is_printed_on }
+import ./hose { Hose }
 import ./nozzle { Nozzle }
 import ./plan { Direction, Plan, Spot }
 
@@ -18,7 +19,7 @@ pub table ticks_per_cell(gear: Gear) -> Ticks {
 }
 
 // `age` is the number of ticks since the cell was last printed.
-pub type Mishap = slump(age: Ticks) | seam(age: Ticks) | spill | puddle
+pub type Mishap = slump(age: Ticks) | seam(age: Ticks) | spill | puddle | clog
 
 pub type Job {
   pub readonly plan: Plan,
@@ -30,6 +31,7 @@ pub type Job {
   pub readonly nozzle: Nozzle = Nozzle { spot: Spot { x: 0, y: 0 } },
   pub readonly gear: Gear = 3,
   pub readonly is_open: Bool = true,
+  pub readonly hose: Hose = hose.fresh,
   since_step: Ticks = 0,
 }
   claim @stacks.size == @plan.tiles.size and @plan.has(@nozzle.spot)
@@ -39,8 +41,8 @@ pub type Job {
   // Nothing is built above the plan, in a doorway or on the floor.
   claim every i in 0..@stacks.size { @stacks[i].height() <= @plan.tiles[i].layers }
   // The controls don't touch the clock or the concrete.
-  claim every method except [tick, pump] {
-    @now == old @now and @stacks == old @stacks and @mix == old @mix
+  claim every method except [tick, pump, waste_litre] {
+    @now == old @now and @stacks == old @stacks and @mix == old @mix and @hose == old @hose
   }
 
 pub fn Job.new(take plan: Plan, batch: Litres) -> Job {
@@ -89,8 +91,25 @@ pub fn Job.tick(edit self) -> Mishap? {
     }
   }
 
+  // A clear hose counts each tick that the flow is shut, and clogs at the 60th. Only pumping starts
+  // the count again.
+  claim if old @hose is :clear(shut_for) and not (old self).is_over() {
+    if @is_open {
+      @hose == :clear(if @mix < old @mix { 0 } else { shut_for })
+    } else if shut_for == 59 {
+      @hose is :clogged(_)
+    } else {
+      @hose is :clear(count) and count == shut_for + 1
+    }
+  }
+
   if @is_over() { return none }
   @now += 1
+  was_clogged = @hose is :clogged(_)
+  if @hose.is_spitting() { @waste_litre() }
+  @hose = @hose.after_tick(@is_open)
+  if was_clogged or @hose is :clogged(_) { return :clog }
+
   @since_step += 1
   if @since_step < ticks_per_cell(@gear) { return none }
 
@@ -103,9 +122,9 @@ pub fn Job.tick(edit self) -> Mishap? {
 fn Job.pump(edit self, has_moved: Bool) -> Mishap? {
   require @mix > 0
 
+  @hose = hose.fresh
   if not has_moved or not @needs_layer(@nozzle.spot) {
-    @mix -= 1
-    @waste += 1
+    @waste_litre()
     return if has_moved { :spill } else { :puddle }
   }
 
@@ -114,6 +133,13 @@ fn Job.pump(edit self, has_moved: Bool) -> Mishap? {
   mishap = damage(stack, @now)
   stack.print(@now)
   mishap
+}
+
+fn Job.waste_litre(edit self) {
+  require @mix > 0
+
+  @mix -= 1
+  @waste += 1
 }
 
 // Returns what a new layer would do to this stack.

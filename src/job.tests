@@ -81,3 +81,38 @@ test "the job is over when the mix runs out" {
   _ = job.run(100)
   expect job.is_over() and not job.is_complete() and job.now == 10
 }
+
+test "the hose clogs on the 60th tick that the flow is shut" {
+  var job = corridor()
+  job.toggle_flow()
+  expect job.run(59) == [] and job.run(1) == [:clog]
+}
+
+test "a purge holds the nozzle for 40 ticks, and wastes 10 litres" {
+  var job = corridor()
+  job.toggle_flow()
+  _ = job.run(60)
+  job.toggle_flow()
+  job.steer(:east)
+  _ = job.run(40)
+  expect job.hose == hose.fresh and job.nozzle.spot.x == 0 and (job.waste, job.mix) == (10, 90)
+  expect job.run(5) == [] and job.wall() == 1
+}
+
+test "opening the flow saves the hose only if something is pumped" {
+  var job = corridor()
+  job.toggle_flow()
+  _ = job.run(55)
+  job.toggle_flow()
+  (open_ticks, is_saved) = each((4, false), (5, true))
+  _ = job.run(open_ticks)
+  job.toggle_flow()
+  expect job.run(5) == if is_saved { [] } else { [:clog] }
+}
+
+test "a job that's left shut purges all of its mix, and no more" {
+  var job = corridor(13)
+  job.toggle_flow()
+  _ = job.run(1000)
+  expect job.is_over() and job.waste == 13
+}

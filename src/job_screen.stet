@@ -2,6 +2,7 @@
 import extra/tui { Color, Frame }
 import ./app { App }
 import ./concrete { bond_limit }
+import ./hose { Hose, clog_ticks }
 import ./job { Job, Mishap }
 import ./paint { ink, panel_column }
 import ./top_view
@@ -35,7 +36,19 @@ fn draw_gauges(edit screen: Frame, job: Job) {
   paint.reading(edit screen, 7, "Speed", "{job.gear} of 5")
   paint.bar(edit screen, 8, job.gear, 5, paint.glass)
   paint.reading(edit screen, 10, "Flow", if job.is_open { "open" } else { "SHUT" })
+  draw_hose(edit screen, job.hose)
   draw_cell_ahead(edit screen, job)
+}
+
+fn draw_hose(edit screen: Frame, state: Hose) {
+  (text, stiffness, color) = match state {
+    :clear(0) => ("clear", 0, paint.amber)
+    :clear(shut_for) => ("stiffening", shut_for, paint.amber)
+    :clogged(_) => ("CLOGGED", clog_ticks, paint.red)
+  }
+
+  paint.reading(edit screen, 11, "Hose", text)
+  paint.bar(edit screen, 12, stiffness, clog_ticks, color)
 }
 
 // Shows the age of the cell that the nozzle is heading for.
@@ -70,5 +83,6 @@ fn warning(mishap: Mishap) -> (Text, Color) {
     :seam(age) => ("Weak seam! Back after {age} ticks, and {bond_limit} is the limit.", paint.frost)
     :spill => ("Spilled: that cell needs no concrete.", paint.amber)
     :puddle => ("Standing still with the flow open. Steer, or shut it.", paint.amber)
+    :clog => ("Clogged! The flow was shut too long, and the purge costs time and mix.", paint.rust)
   }
 }

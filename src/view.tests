@@ -87,3 +87,12 @@ test "a slump is reported with its ticks, and r starts again" {
   player.press("r")
   expect player.reads("Wall", "0 of 160 L")
 }
+
+test "the hose warns before it clogs" {
+  var player = Player {}
+  player.press(" " + right)
+  player.wait(59)
+  expect player.reads("Hose", "stiffening")
+  player.wait(1)
+  expect player.reads("Hose", "CLOGGED") and player.look().contains("Clogged!")
+}

@@ -1,0 +1,35 @@
+// Concrete that stands in the hose stiffens, and has to be purged.
+import ./concrete { Ticks }
+
+// The hose clogs when the flow has been shut for this many ticks since it last pumped.
+pub const clog_ticks = 60
+
+// A purge pumps a litre to waste every few ticks, which makes 10 litres in 2 seconds.
+const purge_ticks = 40
+const ticks_per_purged_litre = 4
+
+type ShutTicks = Ticks where it < clog_ticks
+type PurgeTicks = Ticks where 1 <= it <= purge_ticks
+
+pub type Hose = clear(shut_for: ShutTicks) | clogged(ticks_left: PurgeTicks)
+
+pub const fresh = Hose.clear(0)
+
+// Returns the hose as it is one tick later.
+pub fn Hose.after_tick(self, is_open: Bool) -> Hose {
+  match self {
+    :clear(_) if is_open => self
+    :clear(shut_for) => if shut_for + 1 < clog_ticks {
+      :clear(shut_for + 1)
+    } else {
+      :clogged(purge_ticks)
+    }
+    :clogged(1) => fresh
+    :clogged(ticks_left) => :clogged(ticks_left - 1)
+  }
+}
+
+// Returns whether a purge pumps a litre in the coming tick.
+pub fn Hose.is_spitting(self) -> Bool {
+  self is :clogged(ticks_left) and ticks_left % ticks_per_purged_litre == 0
+}
