@@ -21,6 +21,9 @@ pub table ticks_per_cell(gear: Gear) -> Ticks {
 // `age` is the number of ticks since the cell was last printed.
 pub type Mishap = slump(age: Ticks) | seam(age: Ticks) | spill | puddle | clog
 
+// A skip shuts the flow over the next junction or opening, and opens it on the far side.
+pub type Skip = off | armed | crossing
+
 pub type Job {
   pub readonly plan: Plan,
   pub readonly stacks: List<Stack>,  // one for each of the plan's tiles
@@ -31,6 +34,7 @@ pub type Job {
   pub readonly nozzle: Nozzle = Nozzle { spot: Spot { x: 0, y: 0 } },
   pub readonly gear: Gear = 3,
   pub readonly is_open: Bool = true,
+  pub readonly skip: Skip = :off,
   pub readonly hose: Hose = hose.fresh,
   since_step: Ticks = 0,
 }
@@ -67,7 +71,18 @@ pub fn Job.is_over(self) -> Bool { @mix == 0 or @is_complete() }
 
 pub fn Job.steer(edit self, way: Direction) { @nozzle.turn = way }
 
-pub fn Job.toggle_flow(edit self) { @is_open = not @is_open }
+pub fn Job.toggle_flow(edit self) {
+  @is_open = not @is_open
+  if @skip is :crossing { @skip = :off }
+}
+
+pub fn Job.toggle_skip(edit self) {
+  @skip = match @skip {
+    :off => :armed
+    :armed => :off
+    :crossing => :crossing
+  }
+}
 
 pub fn Job.shift_up(edit self) { @gear = Gear.of(@gear + 1) else @gear }
 
@@ -94,10 +109,12 @@ pub fn Job.tick(edit self) -> Mishap? {
   // A clear hose counts each tick that the flow is shut, and clogs at the 60th. Only pumping starts
   // the count again.
   claim if old @hose is :clear(shut_for) and not (old self).is_over() {
-    if @is_open {
-      @hose == :clear(if @mix < old @mix { 0 } else { shut_for })
-    } else if shut_for == 59 {
+    if not old @is_open and shut_for == 59 {
       @hose is :clogged(_)
+    } else if @mix < old @mix {
+      @hose == :clear(0)
+    } else if old @is_open {
+      @hose == old @hose
     } else {
       @hose is :clear(count) and count == shut_for + 1
     }
@@ -114,8 +131,19 @@ pub fn Job.tick(edit self) -> Mishap? {
   if @since_step < ticks_per_cell(@gear) { return none }
 
   @since_step = 0
-  has_moved = @nozzle.step(@plan, @is_open)
+  has_moved = @nozzle.step(@plan, @is_open or @skip is :crossing)
+  if has_moved { @follow_skip() }
   if @is_open { @pump(has_moved) } else { none }
+}
+
+// Works the valve for a skip, as the nozzle enters a cell.
+fn Job.follow_skip(edit self) {
+  is_skippable = @plan.is_skippable(@nozzle.spot)
+  if @skip is :armed and is_skippable {
+    (@skip, @is_open) = (:crossing, false)
+  } else if @skip is :crossing and not is_skippable {
+    (@skip, @is_open) = (:off, true)
+  }
 }
 
 // Pumps one litre onto the cell under the nozzle.

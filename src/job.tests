@@ -116,3 +116,36 @@ test "a job that's left shut purges all of its mix, and no more" {
   _ = job.run(1000)
   expect job.is_over() and job.waste == 13
 }
+
+test "a skip crosses one whole opening, and no more" {
+  var job = Job(Plan("##DD#W#"), 100)
+  job.toggle_skip()
+  job.steer(:east)
+  expect job.run(30) == []
+  expect job.stacks.map(stack => stack.height()) == [0, 1, 0, 0, 1, 1, 1]
+}
+
+test "a skip with the flow shut opens it just past the junction" {
+  var job = Job(Plan("#####\n..#.."), 100)
+  job.toggle_flow()
+  job.toggle_skip()
+  job.steer(:east)
+  expect job.run(20) == [] and job.heights() == [0, 0, 0, 1, 1]
+}
+
+test "a skip can be called off" {
+  var job = corridor()
+  job.toggle_skip()
+  job.toggle_skip()
+  job.steer(:east)
+  expect job.run(20) == [:spill]
+}
+
+test "a turn that's waiting doesn't take a skipping nozzle off the wall" {
+  var job = Job(Plan("#DD#######\n.........#"), 100)
+  job.toggle_skip()
+  job.steer(:east)
+  _ = job.run(5)
+  job.steer(:south)
+  expect job.run(45) == [] and job.nozzle.spot == Spot { x: 9, y: 1 }
+}

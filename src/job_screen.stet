@@ -3,7 +3,7 @@ import extra/tui { Color, Frame }
 import ./app { App }
 import ./concrete { bond_limit }
 import ./hose { Hose, clog_ticks }
-import ./job { Job, Mishap }
+import ./job { Job, Mishap, Skip }
 import ./paint { ink, panel_column }
 import ./top_view
 
@@ -18,8 +18,8 @@ pub fn draw(edit screen: Frame, app: App) {
   paint.key_help(edit screen, [
     ("←↑↓→", "steer"),
     ("space", "flow"),
-    ("z", "slower"),
-    ("c", "faster"),
+    ("x", "skip"),
+    ("z/c", "speed"),
     ("p", "pause"),
     ("r", "retry"),
     ("q", "quit"),
@@ -35,9 +35,17 @@ fn draw_gauges(edit screen: Frame, job: Job) {
 
   paint.reading(edit screen, 7, "Speed", "{job.gear} of 5")
   paint.bar(edit screen, 8, job.gear, 5, paint.glass)
-  paint.reading(edit screen, 10, "Flow", if job.is_open { "open" } else { "SHUT" })
+  paint.reading(edit screen, 10, "Flow", flow_text(job.is_open, job.skip))
   draw_hose(edit screen, job.hose)
   draw_cell_ahead(edit screen, job)
+}
+
+table flow_text(is_open: Bool, skip: Skip) -> Str {
+  _     | :crossing => "skipping"
+  true  | :armed    => "will skip"
+  false | :armed    => "SHUT to skip"
+  true  | :off      => "open"
+  false | :off      => "SHUT"
 }
 
 fn draw_hose(edit screen: Frame, state: Hose) {
@@ -81,7 +89,7 @@ fn warning(mishap: Mishap) -> (Text, Color) {
   match mishap {
     :slump(age) => ("Slump! Back after {age} ticks, and the wall was too soft.", paint.rust)
     :seam(age) => ("Weak seam! Back after {age} ticks, and {bond_limit} is the limit.", paint.frost)
-    :spill => ("Spilled: that cell needs no concrete.", paint.amber)
+    :spill => ("Spilled: that cell needs no concrete. Press x before it to skip it.", paint.amber)
     :puddle => ("Standing still with the flow open. Steer, or shut it.", paint.amber)
     :clog => ("Clogged! The flow was shut too long, and the purge costs time and mix.", paint.rust)
   }

@@ -96,3 +96,8 @@ pub fn Plan.track(self) -> List<Spot> {
 pub fn Plan.is_junction(self, spot: Spot) -> Bool {
   @is_track(spot) and Direction.all.count(way => @is_track(spot.toward(way))) >= 3
 }
+
+// These are the cells that a lap may have to cross without printing.
+pub fn Plan.is_skippable(self, spot: Spot) -> Bool {
+  @tile(spot) is :door | :window or @is_junction(spot)
+}

@@ -2,7 +2,6 @@
 import extra/tui { Color, Frame, Style }
 import ./concrete { Stack, Ticks, ticks_per_second }
 import ./job { Job }
-import ./nozzle { Nozzle }
 import ./paint { cell_columns, cell_rows, ink }
 import ./plan { Direction, Plan, Spot, max_depth, max_width }
 
@@ -30,7 +29,7 @@ data Patch { top: Text, bottom: Text, style: Style }
 
 pub fn draw(edit screen: Frame, job: Job) {
   for spot in job.plan.track() { put_patch(edit screen, job.plan, spot, patch_at(job, spot)) }
-  put_patch(edit screen, job.plan, job.nozzle.spot, nozzle_patch(job.nozzle, job.is_open))
+  put_patch(edit screen, job.plan, job.nozzle.spot, nozzle_patch(job))
 }
 
 pub fn draw_legend(edit screen: Frame, row: Int) {
@@ -98,12 +97,13 @@ table arrow(way: Direction?) -> Str {
 }
 
 // The arrow shows the turn that's waiting, if there is one.
-fn nozzle_patch(nozzle: Nozzle, is_open: Bool) -> Patch {
-  mark = arrow(nozzle.turn else nozzle.heading).repeat(2)
-  if is_open {
+fn nozzle_patch(job: Job) -> Patch {
+  mark = arrow(job.nozzle.turn else job.nozzle.heading).repeat(2)
+  skip: Str? = if job.skip is :off { none } else { "xx" }
+  if job.is_open {
     style = Style { ..ink(paint.chalk, paint.red), bold: true }
-    Patch { top: "╔{mark}╗", bottom: "╚══╝", style }
+    Patch { top: "╔{mark}╗", bottom: "╚{skip else "══"}╝", style }
   } else {
-    Patch { top: "┌{mark}┐", bottom: "└──┘", style: on(paint.chalk) }
+    Patch { top: "┌{mark}┐", bottom: "└{skip else "──"}┘", style: on(paint.chalk) }
   }
 }

@@ -45,6 +45,7 @@ fn handle_events(edit app: App) {
 fn handle_driving(edit app: App) {
   if pressed_direction() is some(way) { app.steer(way) }
   if ui.is_pressed(:char(' ')) { app.job.toggle_flow() }
+  if is_letter_pressed('x') { app.job.toggle_skip() }
   if is_letter_pressed('z') { app.job.shift_down() }
   if is_letter_pressed('c') { app.job.shift_up() }
   if is_letter_pressed('p') { app.toggle_pause() }

@@ -96,3 +96,9 @@ test "the hose warns before it clogs" {
   player.wait(1)
   expect player.reads("Hose", "CLOGGED") and player.look().contains("Clogged!")
 }
+
+test "x arms a skip, which shows on the nozzle" {
+  var player = Player {}
+  player.press("x")
+  expect player.reads("Flow", "will skip") and player.look().contains("╚xx╝")
+}
