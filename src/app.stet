@@ -1,5 +1,6 @@
 // The state of the interface, and what the player can do to it.
 import ./concrete { Ticks, ticks_per_second }
+import ./elevation
 import ./houses { House }
 import ./job { Job, Mishap }
 import ./plan { Direction }
@@ -15,6 +16,7 @@ pub type App {
   pub readonly house: House,
   pub job: Job,
   pub readonly stage: Stage = :waiting,
+  pub readonly view_index: Size = 0,  // which side view is showing
   notice: Notice? = none,
 }
 
@@ -45,4 +47,9 @@ pub fn App.tick(edit self) {
 pub fn App.recent_mishap(self) -> Mishap? {
   notice = try @notice
   if @job.now - notice.at < notice_ticks { notice.mishap } else { none }
+}
+
+// Moves forward or back through the side views, which go round in a circle.
+pub fn App.change_view(edit self, step: Int) {
+  @view_index = (@view_index + step).floor_mod(elevation.all(@job.plan).size)
 }

@@ -73,16 +73,12 @@ fn draw_cell_ahead(edit screen: Frame, job: Job) {
 }
 
 fn message(app: App) -> (Text, Color) {
-  match app.stage {
-    :waiting => ("Set off with an arrow key. Come back to each cell while it's green.", paint.chalk)
-    :paused => ("Paused. Press p or steer to go on.", paint.chalk)
-    :printing => if app.recent_mishap() is some(mishap) {
-      warning(mishap)
-    } else {
-      ("", paint.gray)
-    }
-    :finished => ("The job is over.", paint.chalk)
+  if app.stage is :waiting {
+    return ("Set off with an arrow key. Come back to each cell while it's green.", paint.chalk)
   }
+
+  if app.stage is :paused { return ("Paused. Press p or steer to go on.", paint.chalk) }
+  if app.recent_mishap() is some(mishap) { warning(mishap) } else { ("", paint.gray) }
 }
 
 fn warning(mishap: Mishap) -> (Text, Color) {

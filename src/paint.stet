@@ -26,6 +26,10 @@ pub const amber = Color.numbered(221)
 pub const frost = Color.numbered(111)
 pub const rust = Color.numbered(209)
 pub const red = Color.numbered(160)
+pub const slate = Color.numbered(241)
+pub const bark = Color.numbered(94)
+pub const clay = Color.numbered(131)
+pub const grass = Color.numbered(22)
 
 pub fn ink(color: Color, background: Color = night) -> Style { Style { color, background } }
 

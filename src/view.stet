@@ -6,6 +6,7 @@ import ./concrete { ticks_per_second }
 import ./job_screen
 import ./paint { screen_columns, screen_rows }
 import ./plan { Direction }
+import ./report_screen
 
 const tick_time = 1s / ticks_per_second
 
@@ -28,14 +29,18 @@ pub fn show(edit app: App) {
 
 fn draw(app: App) -> Frame {
   var screen = paint.blank_screen()
-  job_screen.draw(edit screen, app)
+  match app.stage {
+    :waiting | :printing | :paused => job_screen.draw(edit screen, app)
+    :finished => report_screen.draw(edit screen, app)
+  }
+
   screen
 }
 
 fn handle_events(edit app: App) {
   match app.stage {
     :waiting | :printing | :paused => handle_driving(edit app)
-    :finished => {}
+    :finished => if pressed_direction() is some(way) { app.change_view(way.dx) }
   }
 
   if is_letter_pressed('r') { app.restart() }

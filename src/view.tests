@@ -102,3 +102,23 @@ test "x arms a skip, which shows on the nozzle" {
   player.press("x")
   expect player.reads("Flow", "will skip") and player.look().contains("╚xx╝")
 }
+
+test "when the mix runs out, the side views show the damage" {
+  var player = Player {}
+  player.press(down)
+  player.wait(15)
+  player.press(up)
+  player.wait(5)
+  player.press(down)
+  player.wait(920)
+  expect player.look().contains("The mix ran out") and player.look().contains("from the south")
+  expect player.reads("Slumps", "2") and player.reads("Never printed", "152")
+  expect player.reads("Wall", "8 L")
+    and player.reads("Waste", "176 L")
+    and player.reads("Pumped", "184 L")
+
+  // The legend has one sample of a slump.
+  expect player.look().count("≈≈≈≈") == 1
+  player.press(left)
+  expect player.look().contains("from the west (4 of 4)") and player.look().count("≈≈≈≈") == 3
+}

@@ -1,0 +1,40 @@
+import ./plan { Direction, Plan, Spot }
+
+fn texts(laps: [Size], tile: Tile) -> List<Text> {
+  var stack = Stack.new(), now = 0
+  for lap in laps {
+    now += lap
+    stack.print(now)
+  }
+
+  cell_courses(stack, tile, paint.cement).map(course => course.text)
+}
+
+test "a seam is drawn at its joint, and a slump lowers the wall" {
+  expect texts([0, 400, 10, 400, 10, 400], :wall)
+    == ["▁▁▁▁", "████", "≈╍╍≈", "▁▁▁▁", "████", "≈╍╍≈", "▁▁▁▁", "████", "╍╍╍╍", "████"]
+}
+
+test "a window stands on its sill, even one that's slumped or unfinished" {
+  expect texts([0, 10], :window)[..4] == ["≈≈≈≈", "▁▁▁▁", "████", " / │"]
+  expect texts([0], :window)[..5] == ["▁▁▁▁", "████", "· · ", "· · ", " / │"]
+}
+
+test "each view draws every flaw in the cells that it shows" (turns: [Direction; 60]) {
+  var site = Job(Plan("##W####\n#..#..#\n####..#\n#..#..#\n#D#####"), 1000)
+  for turn in turns {
+    site.steer(turn)
+    for _ in 0..25 { _ = site.tick() }
+  }
+
+  for view in elevation.all(site.plan) {
+    var screen = paint.blank_screen()
+    draw(edit screen, site, view)
+    shown = site.plan.track().filter(spot => view.shows(site.plan, spot))
+    layers = shown.flat_map(spot => site.stack(spot).layers)
+    both = screen.text().count("≈╍╍≈")
+    rest = screen.text().replace("≈╍╍≈", " ")
+    expect both + rest.count("≈≈≈≈") == layers.count(layer => layer.is_slumped)
+    expect both + rest.count("╍╍╍╍") == layers.count(layer => layer.has_seam)
+  }
+}
