@@ -1,9 +1,13 @@
-// The houses that the player can print.
+// The houses that the player can print. In a drawing, # is a wall, W a window and D a door.
 import ./job { Job }
 import ./plan { Plan }
 
-pub table House | title: Str {
-  shed          | "Garden shed"
+pub table House | title: Str    | hint: Str {
+  shed          | "Garden shed" | "One loop. Slow down as the wall grows, and press x before the door."
+  studio        | "Studio"      | "A dead end. Print to its tip, then press space and x, and come back."
+  cottage       | "Cottage"     | "Two rooms. Each lap crosses both junctions twice, so skip them once."
+  bungalow      | "Bungalow"    | "Three rooms. With the flow shut, you can cut across the floor."
+  farmhouse     | "Farmhouse"   | "Four rooms. Find a short lap, and keep to the same order every time."
 }
 
 // Each house comes with this much more mix than its walls hold.
@@ -24,6 +28,44 @@ pub fn House.plan(self) -> Plan {
       #........#
       #........#
       ###DD#####
+      """)
+    :studio => Plan("""
+      ###WW######
+      #......#..#
+      #......#..#
+      #......#..#
+      #.........#
+      #.........#
+      ##DD###WW##
+      """)
+    :cottage => Plan("""
+      ##WW#####WW##
+      #.....#.....#
+      #.....#.....#
+      #.....#.....#
+      #.....#.....#
+      #.....#.....#
+      ##DD#####WW##
+      """)
+    :bungalow => Plan("""
+      ###WW####.....
+      #.......#.....
+      #.......#.....
+      #.......#.....
+      ##############
+      #....#.......#
+      #....#.......#
+      #....#.......#
+      #DD######WW###
+      """)
+    :farmhouse => Plan("""
+      ##WW#####WW##
+      #.....#.....#
+      #.....#.....#
+      #############
+      #.....#.....#
+      #.....#.....#
+      ##WW#####DD##
       """)
   }
 }
