@@ -4,25 +4,37 @@ import ./elevation
 import ./houses { House }
 import ./job { Job, Mishap }
 import ./plan { Direction }
+import ./report { Report }
 
 const notice_ticks = 3 * ticks_per_second
 
 // A job's clock runs only while it's `printing`.
-pub type Stage = waiting | printing | paused | finished
+pub type Stage = choosing | waiting | printing | paused | finished
 
 data Notice { mishap: Mishap, at: Ticks }
 
 pub type App {
   pub readonly house: House,
   pub job: Job,
-  pub readonly stage: Stage = :waiting,
+  pub readonly stage: Stage = :choosing,
+  pub readonly best_scores: Map<House, Int> = Map(),
   pub readonly view_index: Size = 0,  // which side view is showing
   notice: Notice? = none,
 }
 
 pub fn App.new() -> App { App { house: :shed, job: House.shed.job() } }
 
-pub fn App.restart(edit self) { self = App { house: @house, job: @house.job() } }
+// Clears the site. Only the scores carry over.
+fn App.set_up(edit self, house: House, stage: Stage) {
+  self = App { house, job: house.job(), stage, best_scores: @best_scores }
+}
+
+// Shows the menu, and moves this many places down it.
+pub fn App.choose(edit self, step: Int) {
+  @set_up(House.all[(Int(@house) + step).floor_mod(House.all.size)], :choosing)
+}
+
+pub fn App.start(edit self) { @set_up(@house, :waiting) }
 
 // Steering also starts the clock.
 pub fn App.steer(edit self, way: Direction) {
@@ -34,13 +46,17 @@ pub fn App.toggle_pause(edit self) {
   @stage = match @stage {
     :printing => :paused
     :paused => :printing
-    :waiting | :finished => @stage
+    :choosing | :waiting | :finished => @stage
   }
 }
 
 pub fn App.tick(edit self) {
   if @job.tick() is some(mishap) { @notice = Notice { mishap, at: @job.now } }
-  if @job.is_over() { @stage = :finished }
+  if @job.is_over() {
+    @stage = :finished
+    edit best = @best_scores.get_or_insert(@house, 0)
+    best = max(best, Report(@job).score())
+  }
 }
 
 // Returns the latest mishap, for a few seconds after it.

@@ -76,5 +76,5 @@ test "the shed's report at each speed" {
 
 test "the nozzle starts on a wall, and a hint fits on the screen" {
   house = each(House.all)
-  expect house.plan().tile(house.job().nozzle.spot) == :wall and house.hint.size <= 78
+  expect house.plan().tile(house.job().nozzle.spot) == :wall and house.hint.size <= 77
 }

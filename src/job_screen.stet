@@ -16,12 +16,13 @@ pub fn draw(edit screen: Frame, app: App) {
   screen.put(1, 21, text, ink(color))
   top_view.draw_legend(edit screen, 22)
   paint.key_help(edit screen, [
-    ("←↑↓→", "steer"),
+    ("←↑↓→", "go"),
     ("space", "flow"),
     ("x", "skip"),
     ("z/c", "speed"),
     ("p", "pause"),
     ("r", "retry"),
+    ("esc", "menu"),
     ("q", "quit"),
   ])
 }

@@ -21,7 +21,13 @@ pub fn draw(edit screen: Frame, app: App) {
   ending = if app.job.is_complete() { "The walls are up." } else { "The mix ran out." }
   screen.put(1, 21, "{ending} {report.verdict(findings.score())}", paint.plain)
   side_view.draw_legend(edit screen, 22)
-  paint.key_help(edit screen, [("←→", "more views"), ("r", "retry"), ("q", "quit")])
+  paint.key_help(edit screen, [
+    ("←→", "more views"),
+    ("enter", "next house"),
+    ("r", "retry"),
+    ("esc", "menu"),
+    ("q", "quit"),
+  ])
 }
 
 fn draw_findings(edit screen: Frame, findings: Report, job: Job) {

@@ -4,6 +4,7 @@ import extra/tui { Frame, Key }
 import ./app { App }
 import ./concrete { ticks_per_second }
 import ./job_screen
+import ./menu_screen
 import ./paint { screen_columns, screen_rows }
 import ./plan { Direction }
 import ./report_screen
@@ -30,6 +31,7 @@ pub fn show(edit app: App) {
 fn draw(app: App) -> Frame {
   var screen = paint.blank_screen()
   match app.stage {
+    :choosing => menu_screen.draw(edit screen, app)
     :waiting | :printing | :paused => job_screen.draw(edit screen, app)
     :finished => report_screen.draw(edit screen, app)
   }
@@ -39,12 +41,24 @@ fn draw(app: App) -> Frame {
 
 fn handle_events(edit app: App) {
   match app.stage {
+    :choosing => handle_menu(edit app)
     :waiting | :printing | :paused => handle_driving(edit app)
-    :finished => if pressed_direction() is some(way) { app.change_view(way.dx) }
+    :finished => handle_report(edit app)
   }
 
-  if is_letter_pressed('r') { app.restart() }
+  if is_letter_pressed('r') { app.start() }
+  if ui.is_pressed(:escape) { app.choose(0) }
   if app.stage is :printing and ui.every("tick", tick_time) { app.tick() }
+}
+
+fn handle_menu(edit app: App) {
+  if pressed_direction() is some(way) { app.choose(way.dy) }
+  if ui.is_pressed(:enter) { app.start() }
+}
+
+fn handle_report(edit app: App) {
+  if pressed_direction() is some(way) { app.change_view(way.dx) }
+  if ui.is_pressed(:enter) { app.choose(1) }
 }
 
 fn handle_driving(edit app: App) {

@@ -32,13 +32,19 @@ fn Player.reads(edit self, label: Str, value: Str) -> Bool {
   @look().lines().any(line => line.ends_with(label + value.pad_start(19 - label.size)))
 }
 
+fn at_the_shed() -> Player {
+  var player = Player {}
+  player.press("\r")
+  player
+}
+
 const up = "\x1b[A"
 const down = "\x1b[B"
 const right = "\x1b[C"
 const left = "\x1b[D"
 
 test "the screen shows the plan and the keys" {
-  var player = Player {}
+  var player = at_the_shed()
   screen = player.look()
   expect screen.contains("Garden shed") and screen.contains("door") and screen.contains("q quit")
 }
@@ -49,7 +55,7 @@ test "a window that's too small says so" {
 }
 
 test "the clock waits for the first move, and then ticks 20 times a second" {
-  var player = Player {}
+  var player = at_the_shed()
   player.wait(10)
   expect player.reads("Tick", "0")
   player.press(each(right, "l", "L"))
@@ -60,7 +66,7 @@ test "the clock waits for the first move, and then ticks 20 times a second" {
 }
 
 test "the clock stops while the game is paused or the window is too small" {
-  var player = Player {}
+  var player = at_the_shed()
   player.press(right + "p")
   player.wait(10)
   player.press("p")
@@ -72,13 +78,13 @@ test "the clock stops while the game is paused or the window is too small" {
 }
 
 test "the flow and the speed have keys" {
-  var player = Player {}
+  var player = at_the_shed()
   player.press(" ccz")
   expect player.reads("Flow", "SHUT") and player.reads("Speed", "4 of 5")
 }
 
 test "a slump is reported with its ticks, and r starts again" {
-  var player = Player {}
+  var player = at_the_shed()
   player.press(down)
   player.wait(15)
   player.press(up)
@@ -89,7 +95,7 @@ test "a slump is reported with its ticks, and r starts again" {
 }
 
 test "the hose warns before it clogs" {
-  var player = Player {}
+  var player = at_the_shed()
   player.press(" " + right)
   player.wait(59)
   expect player.reads("Hose", "stiffening")
@@ -98,13 +104,13 @@ test "the hose warns before it clogs" {
 }
 
 test "x arms a skip, which shows on the nozzle" {
-  var player = Player {}
+  var player = at_the_shed()
   player.press("x")
   expect player.reads("Flow", "will skip") and player.look().contains("╚xx╝")
 }
 
 test "when the mix runs out, the side views show the damage" {
-  var player = Player {}
+  var player = at_the_shed()
   player.press(down)
   player.wait(15)
   player.press(up)
@@ -121,4 +127,52 @@ test "when the mix runs out, the side views show the damage" {
   expect player.look().count("≈≈≈≈") == 1
   player.press(left)
   expect player.look().contains("from the west (4 of 4)") and player.look().count("≈≈≈≈") == 3
+}
+
+test "the menu goes round the houses, and Esc comes back to it" {
+  var player = Player {}
+  player.press(up + "\r")
+  expect player.look().starts_with(" Farmhouse") and player.reads("Waste", "0 L")
+  player.press("\x1b")
+  expect player.look().contains("► Farmhouse")
+  player.press(down)
+  expect player.look().contains("► Garden shed")
+}
+
+test "six good laps earn three stars, which a worse try doesn't take away" {
+  set_time_limit(120s)
+  var player = at_the_shed()
+  player.press("z")
+  for _ in 0..6 {
+    for (key, cells) in [(right, 9), (down, 6), (left, 9), (up, 6)] {
+      player.press(key)
+      player.wait(7 * cells)
+    }
+  }
+
+  expect player.look().contains("The walls are up. Flawless.")
+  expect player.reads("Wall", "160 L") and player.reads("Waste", "20 L")
+  player.press("rcc" + right)
+  player.wait(3 * 184)
+  expect player.look().contains("Condemned")
+  player.press("\r")
+  expect player.look().contains("Garden shed   ★★★ 100%") and player.look().contains("► Studio")
+}
+
+test "any keys leave a screen that can be drawn" (house: u8, choices: [u8; 40]) {
+  set_time_limit(120s)
+  var player = Player {}
+  player.press(down.repeat(Int(house % 5)) + "\r")
+  for choice in choices {
+    events = player.session.active_events()
+    player.session.send_event(events[choice % events.size])
+    _ = player.look()
+
+    // Ticks that aren't drawn are much quicker, so some of these jobs run to their end.
+    for _ in 0..choice {
+      if player.app.stage is :printing { player.app.tick() }
+    }
+
+    expect player.look().contains("q quit")
+  }
 }

@@ -28,7 +28,14 @@ fn main() {
   :started(child) = exec.start(program, options) else panic("it didn't start")
   terminal = Exec.stream(child, :input) else panic("it has no terminal")
   var screen = tui.Pane.new(80, 24, 0)
-  wait_for(terminal, edit screen, "Garden shed")
+  wait_for(terminal, edit screen, "► Garden shed")
+  terminal.add("\r".bytes)
+  wait_for(terminal, edit screen, "0 of 160 L")
+
+  // The nozzle prints the north wall by the real clock, and stops at the corner.
+  terminal.add("\x1b[C".bytes)
+  wait_for(terminal, edit screen, "9 of 160 L")
+  wait_for(terminal, edit screen, "Standing still")
   terminal.add("q".bytes)
 
   // Read to the end, since it can't end while the terminal's buffer is full.

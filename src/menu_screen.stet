@@ -1,0 +1,53 @@
+// The first screen: how to play, and a choice of houses.
+import extra/tui { Frame, Style }
+import ./app { App }
+import ./concrete { bond_limit, ticks_per_second }
+import ./hose { clog_ticks }
+import ./houses { House }
+import ./paint { ink }
+import ./plan { Plan, Tile, wall_layers }
+import ./report
+
+const banner = "   P R I N T   T H E   H O U S E   I N   L A P S"
+const banner_style = Style { ..ink(paint.night, paint.cement), bold: true }
+
+const instructions = """
+  Steer the nozzle round the plan until the walls are {wall_layers} layers high.
+
+  Come back too soon and the soft wall slumps. A taller wall needs longer.
+  Come back after more than {bond_limit / ticks_per_second} seconds and you leave a weak seam.
+  Keep the flow shut for {clog_ticks / ticks_per_second} seconds and the hose clogs.
+
+  Press each turn early, and the nozzle takes it where the wall does.
+  Press x to skip the next door, window or junction without printing on it.
+  """
+
+pub fn draw(edit screen: Frame, app: App) {
+  screen.put(0, 1, banner.pad_end(paint.screen_columns), banner_style)
+  for row, line in instructions.lines() { screen.put(3, 3 + row, line, paint.plain) }
+  for row, house in House.all {
+    screen.put(5, 13 + row, house.title, paint.faint)
+    if house == app.house { screen.put(3, 13 + row, "► {house.title}", paint.heading) }
+    if app.best_scores.get(house) is some(score) {
+      screen.put(19, 13 + row, "{report.stars(score)} {score}%", ink(paint.amber))
+    }
+  }
+
+  draw_preview(edit screen, app.job.plan)
+  screen.put(3, 22, app.house.hint, ink(paint.amber))
+  paint.key_help(edit screen, [("↑↓", "choose"), ("enter", "print it"), ("q", "quit")])
+}
+
+table preview_cell(tile: Tile) -> (Str, Style) {
+  :floor  => ("  ", paint.plain)
+  :wall   => ("██", ink(paint.cement))
+  :window => ("══", ink(paint.glass))
+  :door   => ("╌╌", ink(paint.timber))
+}
+
+fn draw_preview(edit screen: Frame, plan: Plan) {
+  for spot in plan.track() {
+    (text, style) = preview_cell(plan.tile(spot))
+    screen.put(40 + 2 * spot.x, 12 + spot.y, text, style)
+  }
+}
