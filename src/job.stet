@@ -46,7 +46,11 @@ pub type Job {
   claim every i in 0..@stacks.size { @stacks[i].height() <= @plan.tiles[i].layers }
   // The controls don't touch the clock or the concrete.
   claim every method except [tick, pump, waste_litre] {
-    @now == old @now and @stacks == old @stacks and @mix == old @mix and @hose == old @hose
+    @now == old @now
+      and @batch == old @batch
+      and @stacks == old @stacks
+      and @mix == old @mix
+      and @hose == old @hose
   }
 
 pub fn Job.new(take plan: Plan, batch: Litres) -> Job {
