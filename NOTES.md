@@ -22,3 +22,9 @@
 - Opening the flow doesn't reset the hose's count until a litre has really been pumped.
 - A purge leaves the flow as it was, so a hose that stays shut clogs again.
 - The clock waits for the first move. It stops during a pause, and while the window is too small.
+- A layer is printed as the nozzle enters a cell, so the starting corner gets its first at the end of
+  a lap.
+- A slumped layer doesn't slump again, and still counts toward the wall's six.
+- A second x calls a skip off, unless the nozzle is already crossing. Space ends a crossing.
+- A house gets one star for a score of 60, two for 90 and three for 100, and a roof only if no layer
+  is missing.
