@@ -35,12 +35,14 @@ pub fn draw(edit screen: Frame, job: Job) {
 pub fn draw_legend(edit screen: Frame, row: Int) {
   var column = 1
   for state in Cure.all {
-    column = paint.swatch(edit screen, column, row, state.texture, on(state.color), state.name)
+    column =
+      paint.swatch(edit screen, column, row, state.texture[1..3], on(state.color), state.name)
   }
 
-  column = paint.swatch(edit screen, column, row, "====", on(paint.cement), "done")
+  column = paint.swatch(edit screen, column, row, "==", on(paint.cement), "done")
   column = paint.swatch(edit screen, column, row, "≈", paint.plain, "slump")
-  _ = paint.swatch(edit screen, column, row, "╍", paint.plain, "seam")
+  column = paint.swatch(edit screen, column, row, "╍", paint.plain, "seam")
+  _ = paint.swatch(edit screen, column, row, "□", paint.plain, "sill")
 }
 
 fn on(background: Color) -> Style { ink(paint.night, background) }
@@ -60,7 +62,8 @@ fn patch_at(job: Job, spot: Spot) -> Patch {
 
   slump = if stack.layers.any(layer => layer.is_slumped) { "≈" } else { " " }
   seam = if stack.layers.any(layer => layer.has_seam) { "╍" } else { " " }
-  bottom = "{slump}{stack.height()}{seam} "
+  pane = if tile is :window { "□" } else { " " }
+  bottom = "{slump}{stack.height()}{seam}{pane}"
   if job.needs_layer(spot) {
     state = cure(stack, job.now)
     Patch { top: state.texture, bottom, style: on(state.color) }

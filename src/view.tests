@@ -176,3 +176,10 @@ test "any keys leave a screen that can be drawn" (house: u8, choices: [u8; 40]) 
     expect player.look().contains("q quit")
   }
 }
+
+test "a sill that's half printed can be told from a wall, since a skip would stop for it" {
+  var player = at_the_shed()
+  player.press(right)
+  player.wait(35)
+  expect player.look().contains(" 1   1 □ 1 □ 1 ") and player.look().contains("□ sill")
+}
