@@ -30,6 +30,12 @@ pub type Stack { pub readonly layers: List<Layer> = [] }
   claim every i in 0..@layers.size {
     @layers[i].has_seam == (i > 0 and @layers[i].printed_at - @layers[i - 1].printed_at > 300)
   }
+  // A layer has slumped exactly when one of those above came before it could bear that many.
+  claim every lower in 0..@layers.size {
+    @layers[lower].is_slumped == any upper in lower + 1..@layers.size {
+      not bears(@layers[upper].printed_at - @layers[lower].printed_at, upper - lower)
+    }
+  }
 
 pub fn Stack.new() -> Stack { Stack {} }
 
@@ -113,4 +119,14 @@ spec fn bears(age: Int, layers_above: Int) -> Bool {
 pub proof fn concrete_never_weakens(younger: Ticks, older: Ticks) {
   require younger <= older
   claim strength(younger) <= strength(older)
+}
+
+// A wall of up to six layers has no flaw if each one came 8 to 15 seconds after the one below.
+pub proof fn steady_laps_are_safe(stack: Stack) {
+  require stack.layers.size <= 6
+  require every i in 1..stack.layers.size {
+    160 <= stack.layers[i].printed_at - stack.layers[i - 1].printed_at <= 300
+  }
+
+  claim every layer in stack.layers { not layer.has_seam and not layer.is_slumped }
 }
