@@ -86,6 +86,9 @@ pub fn Stack.print(edit self, now: Ticks) {
     @layers == old @layers + [Layer { printed_at: now, has_seam: false, is_slumped: false }]
   }
 
+  claim is_safe_at(old self, now)
+    == (@layers == old @layers + [Layer { printed_at: now, has_seam: false, is_slumped: false }])
+
   var layers = List.filled_by(@layers.size, level => Layer {
     ..@layers[level],
     is_slumped: @layers[level].is_slumped or @would_overload(level, now),
@@ -107,6 +110,20 @@ pub spec fn is_printed_on(before: Stack, after: Stack, now: Int) -> Bool {
         and after.layers[i].is_slumped
           == (before.layers[i].is_slumped or not bears(now - before.layers[i].printed_at, top - i))
     }
+}
+
+// A layer that came at this tick would squash one that's still standing.
+pub spec fn would_slump(stack: Stack, now: Int) -> Bool {
+  any i in 0..stack.layers.size {
+    not stack.layers[i].is_slumped
+      and not bears(now - stack.layers[i].printed_at, stack.layers.size - i)
+  }
+}
+
+// A layer that came at this tick would cause no slump and no seam.
+pub spec fn is_safe_at(stack: Stack, now: Int) -> Bool {
+  not would_slump(stack, now)
+    and if stack.layers.last() is some(top) { now - top.printed_at <= 300 }
 }
 
 // The strength curve as README.md gives it: 5 s for each of the first two layers above, and 10 s

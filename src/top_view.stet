@@ -1,6 +1,6 @@
 // Draws the site from above.
 import extra/tui { Color, Frame, Style }
-import ./concrete { Stack, Ticks, ticks_per_second }
+import ./concrete { Stack, Ticks, is_safe_at, ticks_per_second, would_slump }
 import ./job { Job }
 import ./paint { cell_columns, cell_rows, ink }
 import ./plan { Direction, Plan, Spot, max_depth, max_width }
@@ -18,10 +18,25 @@ pub table Cure | texture: Str | color: Color {
 
 pub fn cure(stack: Stack, now: Ticks) -> Cure {
   claim if result is :ready | :drying { not stack.is_too_soft(now) and not stack.is_too_cold(now) }
+  claim (result is :soft) == would_slump(stack, now)
+  claim (result is :ready | :drying) == is_safe_at(stack, now)
+  claim (result is :ready) == stays_safe(stack, now)
+
+  // Waiting always helps: whatever came before, a cell is ready from 10 to 12 seconds after a
+  // layer.
+  claim if stack.layers.last() is some(top) and 200 <= now - top.printed_at <= 240 {
+    result is :ready
+  }
 
   if stack.is_too_soft(now) { return :soft }
   if stack.is_too_cold(now) { return :cold }
   if stack.is_too_cold(now + warning_ticks) { :drying } else { :ready }
+}
+
+// A layer does no damage if it comes at any tick in the next 3 seconds. The nozzle always arrives
+// later than the picture that the player steered by.
+spec fn stays_safe(stack: Stack, now: Int) -> Bool {
+  every arrival in now..=now + 60 { is_safe_at(stack, arrival) }
 }
 
 // What one cell looks like.
@@ -56,6 +71,15 @@ fn put_patch(edit screen: Frame, plan: Plan, spot: Spot, patch: Patch) {
 }
 
 fn patch_at(job: Job, spot: Spot) -> Patch {
+  // The cells that are green, or blank without color, are exactly the begun and unfinished ones
+  // that stay safe by the job's own clock.
+  spec is_growing = job.stack(spot).height() > 0 and job.needs_layer(spot)
+  spec is_ready = is_growing and stays_safe(job.stack(spot), job.now)
+  claim (result.style.background == paint.green) == is_ready
+  claim if job.plan.is_track(spot) { (result.top == "    ") == is_ready }
+  claim (result.top == "~~~~") == (is_growing and would_slump(job.stack(spot), job.now))
+  claim if result.top == " !! " { is_safe_at(job.stack(spot), job.now) }
+
   stack = job.stack(spot)
   tile = job.plan.tile(spot)
   if stack.height() == 0 { return bare_patch(job.plan, spot) }
