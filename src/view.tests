@@ -1,12 +1,18 @@
 // A Session runs the view with no terminal.
+import extra/tui { Color }
+import ./concrete { Layer, Stack }
+import ./houses { House }
+import ./plan { Spot }
 
 type Player { app: App = App.new(), session: ui.Session = ui.Session.new((80, 24)) }
 
-// Returns the text on the screen.
-fn Player.look(edit self) -> Text {
+fn Player.frame(edit self) -> Frame {
   edit app = @app
-  @session.render((edit provider) => with ui.View = edit provider { show(edit app) }).text()
+  @session.render((edit provider) => with ui.View = edit provider { show(edit app) })
 }
+
+// Returns the text on the screen.
+fn Player.look(edit self) -> Text { @frame().text() }
 
 fn Player.press(edit self, keys: Str) {
   _ = @look()
@@ -42,6 +48,19 @@ const up = "\x1b[A"
 const down = "\x1b[B"
 const right = "\x1b[C"
 const left = "\x1b[D"
+
+fn at_house(house: House) -> Player {
+  var player = Player {}
+  player.press(down.repeat(Int(house)) + "\r")
+  player
+}
+
+// Ticks that aren't drawn are much quicker.
+fn Player.wait_unseen(edit self, ticks: Int) {
+  for _ in 0..ticks {
+    if @app.stage is :printing { @app.tick() }
+  }
+}
 
 test "the screen shows the plan and the keys" {
   var player = at_the_shed()
@@ -168,11 +187,8 @@ test "any keys leave a screen that can be drawn" (house: u8, choices: [u8; 40]) 
     player.session.send_event(events[choice % events.size])
     _ = player.look()
 
-    // Ticks that aren't drawn are much quicker, so some of these jobs run to their end.
-    for _ in 0..choice {
-      if player.app.stage is :printing { player.app.tick() }
-    }
-
+    // Some of these jobs run to their end.
+    player.wait_unseen(choice)
     expect player.look().contains("q quit")
   }
 }
@@ -182,4 +198,69 @@ test "a sill that's half printed can be told from a wall, since a skip would sto
   player.press(right)
   player.wait(35)
   expect player.look().contains(" 1   1 □ 1 □ 1 ") and player.look().contains("□ sill")
+}
+
+// Returns the background of each character on the screen, row by row.
+fn backgrounds(frame: Frame) -> List<List<Color>> {
+  frame.runs()
+    .map(runs => runs.flat_map(run => List.filled(run.text.char_count(), run.style.background)))
+}
+
+// Prints on a copy of the stack, to find out.
+fn takes_no_damage(stack: Stack, now: Int) -> Bool {
+  var after = copy stack
+  after.print(now)
+  after.layers == stack.layers + [Layer { printed_at: now, has_seam: false }]
+}
+
+// Checks each cell of the plan on the screen against the job, and returns how many are green.
+fn Player.check_green_cells(edit self) -> Size {
+  colors = backgrounds(@frame())
+  site = @app.job
+  var greens = 0
+  for spot in site.plan.track() {
+    (column, row) = (29 - 2 * site.plan.width + 4 * spot.x, 11 - site.plan.depth + 2 * spot.y)
+    is_green = colors[row][column] == paint.green
+    stack = site.stack(spot)
+    is_ready = spot != site.nozzle.spot
+      and 0 < stack.height() < site.plan.tile(spot).layers
+      and takes_no_damage(stack, site.now)
+      and takes_no_damage(stack, site.now + 60)
+
+    expect (spot, is_green) == (spot, is_ready)
+    if is_green { greens += 1 }
+  }
+
+  greens
+}
+
+test "at every tick of five laps, the green cells are those that are safe to print on" {
+  set_time_limit(120s)
+  var player = at_the_shed()
+  player.press("z")
+  for _ in 0..5 {
+    var greens = 0
+    for (key, cells) in [(right, 9), (down, 6), (left, 9), (up, 6)] {
+      player.press(key)
+      for _ in 0..7 * cells {
+        player.wait_unseen(1)
+        greens += player.check_green_cells()
+      }
+    }
+
+    expect greens > 0
+  }
+}
+
+test "however a house is steered, the green cells are those that are safe to print on" (
+  house: House,
+  moves: [(Direction, u8); 20],
+) {
+  set_time_limit(120s)
+  var player = at_house(house)
+  for (way, ticks) in moves {
+    player.press("{steering_keys(way).1}")
+    player.wait_unseen(20 + ticks % 40)
+    if player.app.stage is :printing { _ = player.check_green_cells() }
+  }
 }
