@@ -19,6 +19,7 @@
 - Only the latest turn is remembered, and it's forgotten when the nozzle stops.
 - With the flow shut, a turn waits for a wall up to four cells ahead. If there's none, the nozzle
   leaves the wall at once. It never leaves the rectangle around the house.
+- "Cell ahead" is the cell that the nozzle will enter next, so it follows a turn that's waiting.
 - Opening the flow doesn't reset the hose's count until a litre has really been pumped.
 - A purge leaves the flow as it was, so a hose that stays shut clogs again.
 - The clock waits for the first move. It stops during a pause, and while the window is too small.

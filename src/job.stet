@@ -73,6 +73,14 @@ pub fn Job.is_complete(self) -> Bool { @wall() == @plan.volume() }
 
 pub fn Job.is_over(self) -> Bool { @mix == 0 or @is_complete() }
 
+// Returns the cell that the nozzle enters at its next step, if the controls are left alone.
+pub fn Job.next_spot(self) -> Spot? {
+  var preview = copy @nozzle
+  if preview.step(@plan, @keeps_to_walls()) { preview.spot } else { none }
+}
+
+fn Job.keeps_to_walls(self) -> Bool { @is_open or @skip is :crossing }
+
 pub fn Job.steer(edit self, way: Direction) { @nozzle.turn = way }
 
 pub fn Job.toggle_flow(edit self) {
@@ -96,6 +104,7 @@ pub fn Job.shift_down(edit self) { @gear = Gear.of(@gear - 1) else @gear }
 pub fn Job.tick(edit self) -> Mishap? {
   claim if (old self).is_over() { identical(self, old self) } else { @now == old @now + 1 }
   claim @batch == old @batch and @plan == old @plan and old @mix - 1 <= @mix <= old @mix
+  claim @nozzle.spot == old @nozzle.spot or @nozzle.spot == (old self).next_spot()
 
   // The cell that an open nozzle has just entered gets the layer that it needs, stamped with this
   // tick. Nothing else changes in any wall.
@@ -135,7 +144,7 @@ pub fn Job.tick(edit self) -> Mishap? {
   if @since_step < ticks_per_cell(@gear) { return none }
 
   @since_step = 0
-  has_moved = @nozzle.step(@plan, @is_open or @skip is :crossing)
+  has_moved = @nozzle.step(@plan, @keeps_to_walls())
   if has_moved { @follow_skip() }
   if @is_open { @pump(has_moved) } else { none }
 }

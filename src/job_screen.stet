@@ -60,12 +60,11 @@ fn draw_hose(edit screen: Frame, state: Hose) {
   paint.bar(edit screen, 12, stiffness, clog_ticks, color)
 }
 
-// Shows the age of the cell that the nozzle is heading for.
+// Shows the age of the cell that the nozzle will enter next, which may be round a turn.
 fn draw_cell_ahead(edit screen: Frame, job: Job) {
   screen.put(panel_column, 14, "Cell ahead", paint.faint)
-  way = job.nozzle.heading else return
-  spot = job.nozzle.spot.toward(way)
-  if not job.plan.has(spot) or not job.needs_layer(spot) { return }
+  spot = job.next_spot() else return
+  if not job.needs_layer(spot) { return }
 
   age = job.stack(spot).age(job.now) else return
   state = top_view.cure(job.stack(spot), job.now)

@@ -264,3 +264,17 @@ test "however a house is steered, the green cells are those that are safe to pri
     if player.app.stage is :printing { _ = player.check_green_cells() }
   }
 }
+
+test "the gauge is about the cell that the nozzle will enter, even if a turn is waiting" {
+  var player = at_the_shed()
+  for (key, ticks) in [(right, 45), (down, 30), (left, 45), (up, 30), (right, 10)] {
+    player.press(key)
+    player.wait(ticks)
+  }
+
+  expect player.reads("ready", "145 ticks")
+  player.press(left)
+  expect player.reads("soft", "5 ticks")
+  player.wait(5)
+  expect player.look().contains("Slump! Back after 10 ticks")
+}
