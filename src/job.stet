@@ -69,9 +69,17 @@ pub fn Job.stack(self, spot: Spot) -> read Stack { @stacks[@plan.index(spot)] }
 
 pub fn Job.needs_layer(self, spot: Spot) -> Bool { @stack(spot).height() < @plan.tile(spot).layers }
 
-pub fn Job.is_complete(self) -> Bool { @wall() == @plan.volume() }
+pub fn Job.is_complete(self) -> Bool {
+  claim result == every i in 0..@stacks.size { @stacks[i].layers.size == @plan.tiles[i].layers }
 
-pub fn Job.is_over(self) -> Bool { @mix == 0 or @is_complete() }
+  @wall() == @plan.volume()
+}
+
+pub fn Job.is_over(self) -> Bool {
+  claim result == (@wall() + @waste == @batch or @is_complete())
+
+  @mix == 0 or @is_complete()
+}
 
 // Returns the cell that the nozzle enters at its next step, if the controls are left alone.
 pub fn Job.next_spot(self) -> Spot? {
@@ -123,7 +131,7 @@ pub fn Job.tick(edit self) -> Mishap? {
   // the count again.
   claim if old @hose is :clear(shut_for) and not (old self).is_over() {
     if not old @is_open and shut_for == 59 {
-      @hose is :clogged(_)
+      @hose == :clogged(40)
     } else if @mix < old @mix {
       @hose == :clear(0)
     } else if old @is_open {
@@ -132,6 +140,15 @@ pub fn Job.tick(edit self) -> Mishap? {
       @hose is :clear(count) and count == shut_for + 1
     }
   }
+
+  // A purge lasts 40 ticks and then leaves a clear hose.
+  claim if old @hose is :clogged(left) and not (old self).is_over() {
+    if left == 1 { @hose == :clear(0) } else { @hose is :clogged(rest) and rest == left - 1 }
+  }
+
+  claim pumps_when_due(old self, self)
+  claim keeps_pace(old self, self)
+  claim works_valve_for_skips_alone(old self, self)
 
   if @is_over() { return none }
   @now += 1
@@ -189,4 +206,53 @@ fn damage(stack: Stack, now: Ticks) -> Mishap? {
   if stack.is_too_soft(now) { return :slump(age) }
   if stack.is_too_cold(now) { return :seam(age) }
   none
+}
+
+// The rest is for the claims on `tick`. `before` and `after` are a job on either side of one tick.
+
+// The job isn't over, and its hose is clear and doesn't clog in the coming tick.
+spec fn is_running(job: Job) -> Bool {
+  not job.is_over() and job.hose is :clear(shut_for) and (job.is_open or shut_for < 59)
+}
+
+// The nozzle steps in the coming tick, at the speeds that README.md gives.
+spec fn is_step_due(job: Job) -> Bool {
+  is_running(job) and job.since_step + 1 >= [11, 7, 5, 4, 3][job.gear - 1]
+}
+
+// The steps keep the gear's pace, and a clog holds them up.
+spec fn keeps_pace(before: Job, after: Job) -> Bool {
+  counted = if is_running(before) { before.since_step + 1 } else { before.since_step }
+  after.gear == before.gear and after.since_step == if is_step_due(before) { 0 } else { counted }
+}
+
+// An open nozzle pumps a litre at each step, and a purge pumps one in every fourth tick. Nothing
+// else does. The litre is waste unless the nozzle has entered a cell that needs it.
+spec fn pumps_when_due(before: Job, after: Job) -> Bool {
+  is_purged = not before.is_over() and before.hose is :clogged(left) and left % 4 == 0
+  is_poured = is_step_due(before) and after.is_open
+  spot = after.nozzle.spot
+  is_laid = is_poured and spot != before.nozzle.spot and has_room(before, spot)
+  pumped = if is_purged or is_poured { 1 } else { 0 }
+  after.mix == before.mix - pumped
+    and after.waste == before.waste + if is_laid { 0 } else { pumped }
+}
+
+spec fn has_room(job: Job, spot: Spot) -> Bool {
+  i = spot.y * job.plan.width + spot.x
+  job.plan.has(spot) and job.stacks[i].layers.size < job.plan.tiles[i].layers
+}
+
+// A skip shuts the flow on entering a junction or an opening, and opens it on entering any other
+// cell. Otherwise the flow stays as the player left it, even through a purge.
+spec fn works_valve_for_skips_alone(before: Job, after: Job) -> Bool {
+  has_moved = after.nozzle.spot != before.nozzle.spot
+  is_skippable = before.plan.is_skippable(after.nozzle.spot)
+  if has_moved and before.skip is :armed and is_skippable {
+    after.skip is :crossing and not after.is_open
+  } else if has_moved and before.skip is :crossing and not is_skippable {
+    after.skip is :off and after.is_open
+  } else {
+    after.skip == before.skip and after.is_open == before.is_open
+  }
 }
