@@ -44,17 +44,25 @@ pub type Job {
   claim @batch - @mix == @stacks.sum(stack => stack.height()) + @waste
   // Nothing is built above the plan, in a doorway or on the floor.
   claim every i in 0..@stacks.size { @stacks[i].height() <= @plan.tiles[i].layers }
-  // The controls don't touch the clock or the concrete.
+  // The flow is shut while a skip is crossing.
+  claim if @skip is :crossing { not @is_open }
+  // The controls don't touch the clock, the concrete or the plan, and don't move the nozzle.
   claim every method except [tick, pump, waste_litre] {
     @now == old @now
       and @batch == old @batch
       and @stacks == old @stacks
       and @mix == old @mix
       and @hose == old @hose
+      and @waste == old @waste
+      and @plan == old @plan
+      and @nozzle.spot == old @nozzle.spot
+      and @nozzle.heading == old @nozzle.heading
+      and @since_step == old @since_step
   }
 
 pub fn Job.new(take plan: Plan, batch: Litres) -> Job {
   claim result.batch == batch and result.mix == batch
+  claim result.plan == plan and result.now == 0 and result.wall() == 0 and result.hose == :clear(0)
 
   Job { stacks: List.filled(plan.tiles.size, Stack.new()), plan, batch, mix: batch }
 }
@@ -112,7 +120,19 @@ pub fn Job.shift_down(edit self) { @gear = Gear.of(@gear - 1) else @gear }
 pub fn Job.tick(edit self) -> Mishap? {
   claim if (old self).is_over() { identical(self, old self) } else { @now == old @now + 1 }
   claim @batch == old @batch and @plan == old @plan and old @mix - 1 <= @mix <= old @mix
-  claim @nozzle.spot == old @nozzle.spot or @nozzle.spot == (old self).next_spot()
+
+  // The nozzle moves only at a step, and then by at most one cell, to the one that was foretold.
+  claim if is_step_due(old self) {
+    @nozzle.spot == ((old self).next_spot() else old @nozzle.spot)
+  } else {
+    @nozzle == old @nozzle
+  }
+
+  claim (@nozzle.spot.x - old @nozzle.spot.x).abs() + (@nozzle.spot.y - old @nozzle.spot.y).abs()
+    <= 1
+
+  // With the flow open, it never leaves the walls.
+  claim if old @is_open and @plan.is_track(old @nozzle.spot) { @plan.is_track(@nozzle.spot) }
 
   // The cell that an open nozzle has just entered gets the layer that it needs, stamped with this
   // tick. Nothing else changes in any wall.

@@ -149,3 +149,21 @@ test "a turn that's waiting doesn't take a skipping nozzle off the wall" {
   job.steer(:south)
   expect job.run(45) == [] and job.nozzle.spot == Spot { x: 9, y: 1 }
 }
+
+test "only the latest turn is remembered" {
+  var job = Job(Plan("##\n#."), 100)
+  job.steer(:east)
+  job.steer(:south)
+  expect job.run(10) == [:puddle] and job.nozzle.spot == Spot { x: 0, y: 1 }
+}
+
+test "a second x doesn't end a crossing, but space does" {
+  var job = Job(Plan("#DDD#"), 100)
+  job.toggle_skip()
+  job.steer(:east)
+  _ = job.run(5)
+  job.toggle_skip()
+  expect job.run(5) == [] and job.skip is :crossing
+  job.toggle_flow()
+  expect job.skip is :off and job.run(5) == [:spill]
+}

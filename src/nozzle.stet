@@ -16,6 +16,13 @@ pub fn Nozzle.step(edit self, plan: Plan, is_flowing: Bool) -> Bool {
     @spot == old @spot
   }
 
+  claim if is_flowing and plan.is_track(old @spot) { plan.is_track(@spot) }
+
+  // It takes a turn onto a wall at once, and with no turn waiting it follows the wall that it's on.
+  claim if (old @turn else old @heading) is some(way) and plan.is_track((old @spot).toward(way)) {
+    @spot == (old @spot).toward(way) and @heading == way and @turn is none
+  }
+
   if @turn is some(way) and @can_turn(plan, way, is_flowing) {
     self = Nozzle { spot: @spot.toward(way), heading: way }
   } else if @heading is some(way) and rolls_on(plan, @spot, way) {

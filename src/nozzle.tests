@@ -53,3 +53,13 @@ test "with the flow open, no steering takes it off the walls" (turns: List<Direc
     expect rooms.is_track(nozzle.spot)
   }
 }
+
+test "with the flow shut, it leaves the wall at once from a standstill" {
+  expect after_steps(Nozzle { spot: at(5, 0), turn: :south }, 1, false).spot == at(5, 1)
+}
+
+test "with the flow shut, a turn doesn't wait for a wall that it would stop short of" {
+  var nozzle = Nozzle { spot: at(0, 0), heading: :east, turn: :south }
+  _ = nozzle.step(Plan("##.#\n...#"), false)
+  expect nozzle.spot == at(0, 1)
+}

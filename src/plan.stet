@@ -74,6 +74,12 @@ pub fn Plan.index(self, spot: Spot) -> Size {
   spot.y * @width + spot.x
 }
 
+// No two cells share a stack, so each is judged by its own last layer.
+pub proof fn cells_are_apart(plan: Plan, one: Spot, other: Spot) {
+  require plan.has(one) and plan.has(other)
+  claim (plan.index(one) == plan.index(other)) == (one == other)
+}
+
 // The ground beyond the plan's edge counts as floor.
 pub fn Plan.tile(self, spot: Spot) -> Tile {
   if @has(spot) { @tiles[@index(spot)] } else { :floor }
