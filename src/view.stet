@@ -3,6 +3,7 @@ import extra/term_ui as ui
 import extra/tui { Frame, Key }
 import ./app { App }
 import ./concrete { ticks_per_second }
+import ./job { Job }
 import ./job_screen
 import ./menu_screen
 import ./paint { screen_columns, screen_rows }
@@ -40,6 +41,13 @@ fn draw(app: App) -> Frame {
 }
 
 fn handle_events(edit app: App) {
+  // An event clears the site, leaves the work as it is, or runs the clock for one tick.
+  claim is_cleared(app)
+    or is_same_work(old app.job, app.job)
+    or (app.stage is :printing | :finished
+      and app.job.now == old app.job.now + 1
+      and app.job.plan == old app.job.plan)
+
   match app.stage {
     :choosing => handle_menu(edit app)
     :waiting | :printing | :paused => handle_driving(edit app)
@@ -49,6 +57,21 @@ fn handle_events(edit app: App) {
   if is_letter_pressed('r') { app.start() }
   if ui.is_pressed(:escape) { app.choose(0) }
   if app.stage is :printing and ui.every("tick", tick_time) { app.tick() }
+}
+
+spec fn is_cleared(app: App) -> Bool {
+  app.stage is :choosing | :waiting and app.job.now == 0 and app.job.mix == app.job.batch
+}
+
+// The two differ only in how the controls are set.
+spec fn is_same_work(before: Job, after: Job) -> Bool {
+  after.now == before.now
+    and after.plan == before.plan
+    and after.stacks == before.stacks
+    and after.batch == before.batch
+    and after.mix == before.mix
+    and after.hose == before.hose
+    and after.nozzle.spot == before.nozzle.spot
 }
 
 fn handle_menu(edit app: App) {
@@ -62,6 +85,8 @@ fn handle_report(edit app: App) {
 }
 
 fn handle_driving(edit app: App) {
+  claim is_same_work(old app.job, app.job)
+
   if pressed_direction() is some(way) { app.steer(way) }
   if ui.is_pressed(:char(' ')) { app.job.toggle_flow() }
   if is_letter_pressed('x') { app.job.toggle_skip() }
