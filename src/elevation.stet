@@ -10,8 +10,16 @@ pub fn Elevation.title(self) -> Text {
 
 // Returns the four outside views, and then a cut through each wall that they hide.
 pub fn all(plan: Plan) -> List<Elevation> {
+  claim result.size >= 4
+  claim every spot: Spot {
+    if plan.is_track(spot) { result.any(view => view.shows(plan, spot)) }
+  }
+
   var views = [Direction.south, :east, :north, :west].map(side => Elevation { side })
-  for spot in plan.track() {
+  track = plan.track()
+  for done, spot in track {
+    invariant every i in 0..done { views.any(view => view.shows(plan, track[i])) }
+
     if not views.any(view => view.shows(plan, spot)) { views.push(cut_through(plan, spot)) }
   }
 
@@ -20,6 +28,8 @@ pub fn all(plan: Plan) -> List<Elevation> {
 
 // Returns a view that faces the wall at this spot.
 fn cut_through(plan: Plan, spot: Spot) -> Elevation {
+  claim if plan.is_track(spot) { is_in_front(result, plan, spot) }
+
   if plan.is_track(spot.toward(:east)) or plan.is_track(spot.toward(:west)) {
     Elevation { side: :south, cut: plan.depth - 1 - spot.y }
   } else {
@@ -28,7 +38,11 @@ fn cut_through(plan: Plan, spot: Spot) -> Elevation {
 }
 
 pub fn Elevation.shows(self, plan: Plan, spot: Spot) -> Bool {
-  @sights(plan).any(sight => sight?.spot == spot)
+  claim if is_in_front(self, plan, spot) { result }
+
+  sights = @sights(plan)
+  prove if is_in_front(self, plan, spot) { sights[line_of(self, plan, spot)]?.spot == spot }
+  sights.any(sight => sight?.spot == spot)
 }
 
 // `distance` is how far the cell stands behind the front of the view.
@@ -41,6 +55,12 @@ pub fn Elevation.sights(self, plan: Plan) -> List<Sight?> {
 }
 
 fn Elevation.nearest(self, plan: Plan, across: Int) -> Sight? {
+  claim every spot: Spot {
+    if is_in_front(self, plan, spot) and across == line_of(self, plan, spot) {
+      result?.spot == spot
+    }
+  }
+
   length = if @side.is_horizontal() { plan.width } else { plan.depth }
   for away in @cut..length {
     spot = match @side {
@@ -54,4 +74,18 @@ fn Elevation.nearest(self, plan: Plan, across: Int) -> Sight? {
   }
 
   none
+}
+
+// The spot is on the track, in the very row that this cut lays open.
+spec fn is_in_front(view: Elevation, plan: Plan, spot: Spot) -> Bool {
+  plan.is_track(spot) and match view.side {
+    :south => view.cut == plan.depth - 1 - spot.y
+    :east => view.cut == plan.width - 1 - spot.x
+    :north | :west => false
+  }
+}
+
+// The line of sight that a spot is on, in a view from the south or the east.
+spec fn line_of(view: Elevation, plan: Plan, spot: Spot) -> Int {
+  if view.side is :south { spot.x } else { plan.depth - 1 - spot.y }
 }

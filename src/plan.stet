@@ -93,6 +93,8 @@ pub fn Plan.is_track(self, spot: Spot) -> Bool { @tile(spot) is not :floor }
 
 // Returns the cells of the track, in reading order.
 pub fn Plan.track(self) -> List<Spot> {
+  claim every spot: Spot { result.has(spot) == @is_track(spot) }
+
   List
     .filled_by(@tiles.size, i => Spot { x: i % @width, y: i / @width })
     .filter(spot => @is_track(spot))
