@@ -67,5 +67,8 @@ pub fn App.recent_mishap(self) -> Mishap? {
 
 // Moves forward or back through the side views, which go round in a circle.
 pub fn App.change_view(edit self, step: Int) {
+  spec count = elevation.all(old @job.plan).size
+  claim @view_index < count and (old @view_index + step - @view_index) % count == 0
+
   @view_index = (@view_index + step).floor_mod(elevation.all(@job.plan).size)
 }

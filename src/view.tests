@@ -1,4 +1,5 @@
 // A Session runs the view with no terminal.
+import random
 import extra/tui { Color }
 import ./concrete { Layer, Stack }
 import ./houses { House }
@@ -277,4 +278,89 @@ test "the gauge is about the cell that the nozzle will enter, even if a turn is 
   expect player.reads("soft", "5 ticks")
   player.wait(5)
   expect player.look().contains("Slump! Back after 10 ticks")
+}
+
+// Wanders along the walls until the job ends. It sometimes doubles back, so it leaves slumps as
+// well as seams.
+fn after_wandering(house: House) -> Player {
+  var player = at_house(house), rng = random.new(1)
+  while player.app.stage is not :finished {
+    here = player.app.job.nozzle
+    ways = Direction.all.filter(way => player.app.job.plan.is_track(here.spot.toward(way)))
+    onward = ways.filter(way => here.spot.toward(way).toward(here.heading else way) != here.spot)
+    choices = if onward.is_empty() or rng.below(15) == 0 { ways } else { onward }
+    player.app.steer(choices[rng.below(choices.size)])
+    player.wait_unseen(5)
+  }
+
+  player
+}
+
+// Each layer from the ground up, as "o" if it's sound, "s" for a slump, "c" for a cold seam and "b"
+// for both.
+fn printed_layers(stack: Stack) -> Text {
+  stack.layers
+    .map(layer => match (layer.is_slumped, layer.has_seam) {
+      (false, false) => "o"
+      (true, false) => "s"
+      (false, true) => "c"
+      (true, true) => "b"
+    })
+    .join("")
+}
+
+table drawn_layer(course: Str) -> Text {
+  "▁▁▁▁" => "o"
+  "≈≈≈≈" => "s"
+  "╍╍╍╍" => "c"
+  "≈╍╍≈" => "b"
+  else   => ""
+}
+
+// Reads the same letters off a side view, for each cell from left to right that has a layer.
+fn drawn_layers(screen: Str) -> List<Text> {
+  rows = screen.lines()[7..19].reversed().map(line => line.pad_end(80).char_list())
+  roof = screen.lines()[6].char_list()
+  first = (roof.find_where(char => char != ' ') else panic("there's no roof")) + 1
+  List
+    .filled_by(
+      (58 - first) / 4,
+      cell => rows
+        .map(row => drawn_layer(row[first + 4 * cell..][..4].map(char => "{char}").join("")))
+        .join(""),
+    )
+    .filter(layers => not layers.is_empty())
+}
+
+// Returns the cells that the small plan picks out, from left to right for someone at that side.
+fn marked_cells(screen: Str, track: [Spot]) -> List<Spot> {
+  lines = screen.lines()
+  side = Direction.all.first_where(way => lines[0].contains(way.name)) else panic("it has no side")
+  track
+    .filter(spot => lines[11 + spot.y].char_list()[62 + spot.x] == '█')
+    .sorted_by(spot => spot.x * side.dy - spot.y * side.dx)
+}
+
+test "the arrow keys reach views that show every layer of every wall, inside or out" {
+  house = each(House.all)
+  key = each(right, left)
+  var player = after_wandering(house), seen = Set<Spot>(), cut_layers = ""
+  site = copy player.app.job
+  first = player.look()
+  for _ in 0..20 {
+    screen = player.look()
+    cells = marked_cells(screen, site.plan.track())
+    printed =
+      cells.map(spot => printed_layers(site.stack(spot))).filter(text => not text.is_empty())
+    expect drawn_layers(screen) == printed
+    seen.extend(cells)
+    if screen.contains("cut open") { cut_layers.add(printed.join("")) }
+    player.press(key)
+    if player.look() == first { break }
+  }
+
+  expect player.look() == first and seen == Set.of(site.plan.track())
+
+  // The shed alone has no inside wall. In the others, the cuts had both kinds of flaw to show.
+  expect house is :shed or (cut_layers.contains("s") and cut_layers.contains("c"))
 }
