@@ -1,23 +1,59 @@
 // How well a house was printed.
+import ./concrete { Stack }
 import ./job { Job }
 
 // These count layers. One with both a slump and a seam is in both of those counts.
 pub data Report { planned: Size, sound: Size, slumps: Size, seams: Size, missing: Size }
 
 pub fn Report.new(job: Job) -> Report {
-  layers = job.stacks.flat_map(stack => stack.layers)
+  claim result.sound <= result.planned and (result.missing == 0) == job.is_complete()
+  claim (result.slumps == 0) == has_no_slump(job.stacks)
+  claim (result.seams == 0) == has_no_seam(job.stacks)
+  claim (result.sound == result.planned)
+    == (job.is_complete() and has_no_slump(job.stacks) and has_no_seam(job.stacks))
+
+  proof counts_miss_no_flaw(job.stacks)
   planned = job.plan.volume()
   Report {
     planned,
-    sound: layers.count(layer => layer.is_sound()),
-    slumps: layers.count(layer => layer.is_slumped),
-    seams: layers.count(layer => layer.has_seam),
-    missing: planned - layers.size,
+    sound: job.stacks.sum(stack => stack.layers.count(layer => layer.is_sound())),
+    slumps: job.stacks.sum(stack => stack.layers.count(layer => layer.is_slumped)),
+    seams: job.stacks.sum(stack => stack.layers.count(layer => layer.has_seam)),
+    missing: planned - job.wall(),
   }
 }
 
+spec fn has_no_slump(stacks: [Stack]) -> Bool {
+  every stack in stacks {
+    every layer in stack.layers { not layer.is_slumped }
+  }
+}
+
+spec fn has_no_seam(stacks: [Stack]) -> Bool {
+  every stack in stacks {
+    every layer in stack.layers { not layer.has_seam }
+  }
+}
+
+proof fn counts_miss_no_flaw(stacks: [Stack]) {
+  spec wall = stacks.sum(stack => stack.height())
+  spec sound = stacks.sum(stack => stack.layers.count(layer => layer.is_sound()))
+  spec slumps = stacks.sum(stack => stack.layers.count(layer => layer.is_slumped))
+  spec seams = stacks.sum(stack => stack.layers.count(layer => layer.has_seam))
+  claim (slumps == 0) == has_no_slump(stacks)
+  claim (seams == 0) == has_no_seam(stacks)
+  claim sound <= wall and (sound == wall) == (has_no_slump(stacks) and has_no_seam(stacks))
+
+  if stacks.size > 0 { counts_miss_no_flaw(stacks[1..]) }
+}
+
 // This rounds down, so that only a flawless house scores 100.
-pub fn Report.score(self) -> Int { @sound * 100 / @planned }
+pub fn Report.score(self) -> Int {
+  claim result * @planned <= 100 * @sound < (result + 1) * @planned
+  claim if @sound <= @planned { (result == 100) == (@sound == @planned) }
+
+  @sound * 100 / @planned
+}
 
 pub table stars(score: Int) -> Str {
   100     => "★★★"
@@ -36,4 +72,12 @@ pub table verdict(score: Int) -> Str {
 test "one flaw costs the third star" {
   score = Report { planned: 400, sound: 399, slumps: 1, seams: 0, missing: 0 }.score()
   expect score == 99 and stars(score) == "★★☆"
+}
+
+test "the stars and the verdict change at 60, 90 and 100, and nowhere else" {
+  for score in 0..=100 {
+    earned = [60, 90, 100].count(needed => score >= needed)
+    expect stars(score) == "★".repeat(earned) + "☆".repeat(3 - earned)
+    expect verdict(score).starts_with(["Condemned", "It stands", "It passes", "Flawless"][earned])
+  }
 }

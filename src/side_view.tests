@@ -38,3 +38,23 @@ test "each view draws every flaw in the cells that it shows" (turns: [Direction;
     expect both + rest.count("╍╍╍╍") == layers.count(layer => layer.has_seam)
   }
 }
+
+fn has_roof(site: Job) -> Bool {
+  var screen = paint.blank_screen()
+  draw(edit screen, site, Elevation { side: :south })
+  screen.text().contains("╰╯")
+}
+
+test "a house gets its roof only if no layer is missing, however flawed it is" {
+  (batch, is_enough) = each((47, false), (48, true))
+  var site = Job(Plan("####\n####"), batch)
+  for _ in 0..6 {
+    for way in [Direction.east, :east, :east, :south, :west, :west, :west, :north] {
+      expect not has_roof(site)
+      site.steer(way)
+      for _ in 0..5 { _ = site.tick() }
+    }
+  }
+
+  expect site.is_over() and has_roof(site) == is_enough
+}
