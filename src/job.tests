@@ -75,6 +75,14 @@ test "the gears stop at the slowest and the fastest" {
   expect slow.run(33).size == 3 and fast.run(33).size == 11
 }
 
+test "each shift changes the speed by one gear" {
+  (shifts, ticks) = each((-2, 11), (-1, 7), (0, 5), (1, 4), (2, 3))
+  var job = corridor()
+  for _ in 0..shifts { job.shift_up() }
+  for _ in shifts..0 { job.shift_down() }
+  expect job.run(ticks - 1) == [] and job.run(1) == [:puddle]
+}
+
 test "the job is over when the mix runs out" {
   var job = corridor(2)
   job.steer(:east)

@@ -214,42 +214,58 @@ fn takes_no_damage(stack: Stack, now: Int) -> Bool {
   after.layers == stack.layers + [Layer { printed_at: now, has_seam: false }]
 }
 
-// Checks each cell of the plan on the screen against the job, and returns how many are green.
-fn Player.check_green_cells(edit self) -> Size {
-  colors = backgrounds(@frame())
+fn is_ready(site: Job, spot: Spot) -> Bool {
+  stack = site.stack(spot)
+  0 < stack.height() < site.plan.tile(spot).layers
+    and takes_no_damage(stack, site.now)
+    and takes_no_damage(stack, site.now + 60)
+}
+
+// Checks the plan and the gauge on the screen against the job, and returns how many cells are
+// green.
+fn Player.check_plan(edit self) -> Size {
+  frame = @frame()
+  colors = backgrounds(frame)
+  lines = frame.text().lines().map(line => line.pad_end(80).char_list())
   site = @app.job
   var greens = 0
-  for spot in site.plan.track() {
+  for spot in site.plan.track().filter(spot => spot != site.nozzle.spot) {
     (column, row) = (29 - 2 * site.plan.width + 4 * spot.x, 11 - site.plan.depth + 2 * spot.y)
     is_green = colors[row][column] == paint.green
-    stack = site.stack(spot)
-    is_ready = spot != site.nozzle.spot
-      and 0 < stack.height() < site.plan.tile(spot).layers
-      and takes_no_damage(stack, site.now)
-      and takes_no_damage(stack, site.now + 60)
-
-    expect (spot, is_green) == (spot, is_ready)
+    expect (spot, is_green) == (spot, is_ready(site, spot))
     if is_green { greens += 1 }
+
+    layers = site.stack(spot).layers
+    marks = lines[row + 1][column..][..4]
+    expect marks.has('≈') == layers.any(layer => layer.is_slumped)
+    expect marks.has('╍') == layers.any(layer => layer.has_seam)
+    if not layers.is_empty() { expect marks[1].to_digit(10) == layers.size }
   }
 
+  expect frame.text().lines()[15].contains("ready")
+    == (site.next_spot() is some(spot) and is_ready(site, spot))
   greens
 }
 
 test "at every tick of five laps, the green cells are those that are safe to print on" {
   set_time_limit(120s)
   var player = at_the_shed()
-  player.press("z")
-  for _ in 0..5 {
+
+  // At the higher speed, the nozzle comes back to cells that have only just hardened. From
+  // its fourth lap on, it's back before any of them has.
+  (gear_key, ticks_per_cell, green_laps) = each(("z", 7, 5), ("c", 4, 3))
+  player.press(gear_key)
+  for lap in 0..5 {
     var greens = 0
     for (key, cells) in [(right, 9), (down, 6), (left, 9), (up, 6)] {
       player.press(key)
-      for _ in 0..7 * cells {
+      for _ in 0..ticks_per_cell * cells {
         player.wait_unseen(1)
-        greens += player.check_green_cells()
+        greens += player.check_plan()
       }
     }
 
-    expect greens > 0
+    expect (greens > 0) == (lap < green_laps)
   }
 }
 
@@ -262,7 +278,7 @@ test "however a house is steered, the green cells are those that are safe to pri
   for (way, ticks) in moves {
     player.press("{steering_keys(way).1}")
     player.wait_unseen(20 + ticks % 40)
-    if player.app.stage is :printing { _ = player.check_green_cells() }
+    if player.app.stage is :printing { _ = player.check_plan() }
   }
 }
 
@@ -354,6 +370,7 @@ test "the arrow keys reach views that show every layer of every wall, inside or 
       cells.map(spot => printed_layers(site.stack(spot))).filter(text => not text.is_empty())
     expect drawn_layers(screen) == printed
     seen.extend(cells)
+    expect screen.contains("cut open") == (player.app.view_index >= 4)
     if screen.contains("cut open") { cut_layers.add(printed.join("")) }
     player.press(key)
     if player.look() == first { break }
