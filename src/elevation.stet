@@ -28,7 +28,7 @@ pub fn all(plan: Plan) -> List<Elevation> {
 
 // Returns a view that faces the wall at this spot.
 fn cut_through(plan: Plan, spot: Spot) -> Elevation {
-  claim if plan.is_track(spot) { is_in_front(result, plan, spot) }
+  claim if plan.is_track(spot) { is_visible(result, plan, spot) }
 
   if plan.is_track(spot.toward(:east)) or plan.is_track(spot.toward(:west)) {
     Elevation { side: :south, cut: plan.depth - 1 - spot.y }
@@ -38,10 +38,10 @@ fn cut_through(plan: Plan, spot: Spot) -> Elevation {
 }
 
 pub fn Elevation.shows(self, plan: Plan, spot: Spot) -> Bool {
-  claim if is_in_front(self, plan, spot) { result }
+  claim result == is_visible(self, plan, spot)
 
   sights = @sights(plan)
-  prove if is_in_front(self, plan, spot) { sights[line_of(self, plan, spot)]?.spot == spot }
+  prove if is_visible(self, plan, spot) { sights[line_of(self, plan, spot)]?.spot == spot }
   sights.any(sight => sight?.spot == spot)
 }
 
@@ -56,13 +56,17 @@ pub fn Elevation.sights(self, plan: Plan) -> List<Sight?> {
 
 fn Elevation.nearest(self, plan: Plan, across: Int) -> Sight? {
   claim every spot: Spot {
-    if is_in_front(self, plan, spot) and across == line_of(self, plan, spot) {
-      result?.spot == spot
-    }
+    (result?.spot == spot) == (is_visible(self, plan, spot) and line_of(self, plan, spot) == across)
   }
 
   length = if @side.is_horizontal() { plan.width } else { plan.depth }
   for away in @cut..length {
+    invariant every other: Spot {
+      if plan.is_track(other) and line_of(self, plan, other) == across {
+        not (@cut <= row_of(self, plan, other) < away)
+      }
+    }
+
     spot = match @side {
       :south => Spot { x: across, y: plan.depth - 1 - away }
       :east => Spot { x: plan.width - 1 - away, y: plan.depth - 1 - across }
@@ -76,16 +80,31 @@ fn Elevation.nearest(self, plan: Plan, across: Int) -> Sight? {
   none
 }
 
-// The spot is on the track, in the very row that this cut lays open.
-spec fn is_in_front(view: Elevation, plan: Plan, spot: Spot) -> Bool {
-  plan.is_track(spot) and match view.side {
-    :south => view.cut == plan.depth - 1 - spot.y
-    :east => view.cut == plan.width - 1 - spot.x
-    :north | :west => false
+// The spot is on the track and hasn't been cut away, and no cell that's left stands in front of it.
+spec fn is_visible(view: Elevation, plan: Plan, spot: Spot) -> Bool {
+  plan.is_track(spot) and row_of(view, plan, spot) >= view.cut and every other: Spot {
+    if plan.is_track(other) and line_of(view, plan, other) == line_of(view, plan, spot) {
+      not (view.cut <= row_of(view, plan, other) < row_of(view, plan, spot))
+    }
   }
 }
 
-// The line of sight that a spot is on, in a view from the south or the east.
+// The spot's line of sight, counted from the viewer's left.
 spec fn line_of(view: Elevation, plan: Plan, spot: Spot) -> Int {
-  if view.side is :south { spot.x } else { plan.depth - 1 - spot.y }
+  match view.side {
+    :south => spot.x
+    :east => plan.depth - 1 - spot.y
+    :north => plan.width - 1 - spot.x
+    :west => spot.y
+  }
+}
+
+// The number of rows between the spot and the viewer's edge of the plan.
+spec fn row_of(view: Elevation, plan: Plan, spot: Spot) -> Int {
+  match view.side {
+    :south => plan.depth - 1 - spot.y
+    :east => plan.width - 1 - spot.x
+    :north => spot.y
+    :west => spot.x
+  }
 }

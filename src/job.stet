@@ -91,6 +91,9 @@ pub fn Job.is_over(self) -> Bool {
 
 // Returns the cell that the nozzle enters at its next step, if the controls are left alone.
 pub fn Job.next_spot(self) -> Spot? {
+  claim never panics
+  claim terminates
+
   var preview = copy @nozzle
   if preview.step(@plan, @keeps_to_walls()) { preview.spot } else { none }
 }
