@@ -11,7 +11,7 @@
    other time.
 3. Every litre that I pump ends up as wall or as waste, and I can't pump more than I was given.
 4. The hose clogs only if I leave the flow shut for too long, and then it always does.
-5. When the plan shows a cell as ready, printing on it does no damage.
+5. When the plan shows a cell as ready, printing on it does no damage, then or in the next 3 seconds.
 6. The side views show every slump and every seam, even in an inside wall.
 7. Every house can be printed without a flaw from the mix that comes with it.
 
@@ -19,6 +19,7 @@
 - Only the latest turn is remembered, and it's forgotten when the nozzle stops.
 - With the flow shut, a turn waits for a wall up to four cells ahead. If there's none, the nozzle
   leaves the wall at once. It never leaves the rectangle around the house.
+- A cell that could take a layer is shown as drying, and not ready, for its last 3 seconds.
 - "Cell ahead" is the cell that the nozzle will enter next, so it follows a turn that's waiting.
 - Opening the flow doesn't reset the hose's count until a litre has really been pumped.
 - A purge leaves the flow as it was, so a hose that stays shut clogs again.
