@@ -11,7 +11,8 @@
    other time.
 3. Every litre that I pump ends up as wall or as waste, and I can't pump more than I was given.
 4. The hose clogs only if I leave the flow shut for too long, and then it always does.
-5. When the plan shows a cell as ready, printing on it does no damage, then or in the next 3 seconds.
+5. When the plan shows a cell as ready, printing on it does no damage, then or in the next
+   3 seconds.
 6. The side views show every slump and every seam, even in an inside wall.
 7. Every house can be printed without a flaw from the mix that comes with it.
 

@@ -27,8 +27,8 @@ green when it's ready for more, and will be safe for at least 3 seconds.
 - **Slumps.** A layer can bear one layer after 100 ticks, and two after 200. Each one after that
   takes another 200, so slow down as the wall grows.
 - **Seams.** A layer has a weak seam if it comes more than 300 ticks after the one below it.
-- **Clogs.** The hose clogs when the flow has been shut for 60 ticks without pumping. The nozzle is held
-  for that tick and for 40 more, while a purge wastes 10 litres.
+- **Clogs.** The hose clogs when the flow has been shut for 60 ticks without pumping. The nozzle is
+  held for that tick and for 40 more, while a purge wastes 10 litres.
 - **Waste.** An open nozzle pumps a litre at each step. That's waste if the cell needs none, or if
   the nozzle is standing still. You get 15% more mix than the walls hold.
 
