@@ -118,6 +118,36 @@ test "opening the flow saves the hose only if something is pumped" {
   expect job.run(5) == if is_saved { [] } else { [:clog] }
 }
 
+test "shutting the flow for each step alone still clogs the hose" {
+  var job = corridor()
+  job.shift_down()
+  job.shift_down()
+
+  // The flow is first shut in tick 11, so tick 77 is the first shut one that's 60 or more into it.
+  for step in 1..=7 {
+    expect job.run(10) == []
+    job.toggle_flow()
+    expect job.run(1) == if step < 7 { [] } else { [:clog] }
+    job.toggle_flow()
+  }
+
+  expect job.mix == 100
+}
+
+test "letting a skip shut the flow at each step still clogs the hose" {
+  var job = Job(Plan("#DD#"), 100)
+
+  // The nozzle goes to and fro in the doorway. The flow is first shut in tick 5.
+  for step in 1..=13 {
+    job.toggle_skip()
+    job.steer(if job.nozzle.spot.x < 2 { :east } else { :west })
+    expect job.run(5) == if step < 13 { [] } else { [:clog] }
+    job.toggle_flow()
+  }
+
+  expect job.mix == 100
+}
+
 test "a job that's left shut purges all of its mix, and no more" {
   var job = corridor(13)
   job.toggle_flow()
