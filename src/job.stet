@@ -37,6 +37,8 @@ pub type Job {
   pub readonly skip: Skip = :off,
   pub readonly hose: Hose = hose.fresh,
   since_step: Ticks = 0,
+  // The ticks since a litre was last pumped, or since a purge ended.
+  stood_for: ProofOnly<Ticks> = proof_only(0),
 }
   claim @stacks.size == @plan.tiles.size and @plan.has(@nozzle.spot)
   claim every stack in @stacks { stack.is_before(@now) }
@@ -46,6 +48,8 @@ pub type Job {
   claim every i in 0..@stacks.size { @stacks[i].height() <= @plan.tiles[i].layers }
   // The flow is shut while a skip is crossing.
   claim if @skip is :crossing { not @is_open }
+  // However the flow is worked, concrete never stands in the hose for 4 seconds without a clog.
+  claim if @hose is :clear(count) { count <= @stood_for < 80 }
   // The controls don't touch the clock, the concrete or the plan, and don't move the nozzle.
   claim every method except [tick, pump, waste_litre] {
     @now == old @now
@@ -58,6 +62,7 @@ pub type Job {
       and @nozzle.spot == old @nozzle.spot
       and @nozzle.heading == old @nozzle.heading
       and @since_step == old @since_step
+      and @stood_for == old @stood_for
   }
 
 pub fn Job.new(take plan: Plan, batch: Litres) -> Job {
@@ -164,6 +169,13 @@ pub fn Job.tick(edit self) -> Mishap? {
     }
   }
 
+  claim if not (old self).is_over() {
+    @stood_for == if @mix < old @mix or old @hose is :clogged(_) { 0 } else { old @stood_for + 1 }
+  }
+
+  // It never clogs with the flow open, or before the concrete has stood for 3 seconds.
+  claim if old @hose is :clear(_) and @hose is :clogged(_) { not @is_open and @stood_for >= 60 }
+
   // A purge lasts 40 ticks and then leaves a clear hose.
   claim if old @hose is :clogged(left) and not (old self).is_over() {
     if left == 1 { @hose == :clear(0) } else { @hose is :clogged(rest) and rest == left - 1 }
@@ -176,6 +188,7 @@ pub fn Job.tick(edit self) -> Mishap? {
   if @is_over() { return none }
   @now += 1
   was_clogged = @hose is :clogged(_)
+  @stood_for = proof_only(if was_clogged { 0 } else { @stood_for + 1 })
   if @hose.is_spitting() { @waste_litre() }
   @hose = @hose.after_tick(@is_open)
   if was_clogged or @hose is :clogged(_) { return :clog }
@@ -204,6 +217,7 @@ fn Job.pump(edit self, has_moved: Bool) -> Mishap? {
   require @mix > 0
 
   @hose = hose.fresh
+  @stood_for = proof_only(0)
   if not has_moved or not @needs_layer(@nozzle.spot) {
     @waste_litre()
     return if has_moved { :spill } else { :puddle }
