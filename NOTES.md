@@ -10,7 +10,8 @@
 2. A wall slumps when the weight above one of its layers exceeds that layer's strength, and at no
    other time.
 3. Every litre that I pump ends up as wall or as waste, and I can't pump more than I was given.
-4. The hose clogs only if I leave the flow shut for too long, and then it always does.
+4. The hose clogs only if I pause the flow for too long, and then it always does. Opening the flow
+   and shutting it again before anything is pumped doesn't end a pause.
 5. When the plan shows a cell as ready, printing on it does no damage, then or in the next
    3 seconds.
 6. The side views show every slump and every seam, even in an inside wall.
@@ -22,11 +23,12 @@
   leaves the wall at once. It never leaves the rectangle around the house.
 - A cell that could take a layer is shown as drying, and not ready, for its last 3 seconds.
 - "Cell ahead" is the cell that the nozzle will enter next, so it follows a turn that's waiting.
-- Opening the flow doesn't reset the hose's count until a litre has really been pumped.
+- A flow that's opened before the hose clogs, and left open, always saves it, even if the next litre
+  comes after the 60th tick.
 - A purge leaves the flow as it was, so a hose that stays shut clogs again.
 - The clock waits for the first move. It stops during a pause, and while the window is too small.
-- A layer is printed as the nozzle enters a cell, so the starting corner gets its first at the end of
-  a lap.
+- A layer is printed as the nozzle enters a cell, so the starting corner gets its first at the end
+  of a lap.
 - A slumped layer doesn't slump again, and still counts toward the wall's six.
 - A second x calls a skip off, unless the nozzle is already crossing. Space ends a crossing.
 - A house gets one star for a score of 60, two for 90 and three for 100, and a roof only if no layer

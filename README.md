@@ -27,8 +27,9 @@ green when it's ready for more, and will be safe for at least 3 seconds.
 - **Slumps.** A layer can bear one layer after 100 ticks, and two after 200. Each one after that
   takes another 200, so slow down as the wall grows.
 - **Seams.** A layer has a weak seam if it comes more than 300 ticks after the one below it.
-- **Clogs.** The hose clogs when the flow has been shut for 60 ticks without pumping. The nozzle is
-  held for that tick and for 40 more, while a purge wastes 10 litres.
+- **Clogs.** The hose starts to stiffen when the flow is shut, and only pumping clears it. After 60
+  ticks, it clogs if the flow is shut. A purge then holds the nozzle for 40 ticks, and wastes
+  10 litres.
 - **Waste.** An open nozzle pumps a litre at each step. That's waste if the cell needs none, or if
   the nozzle is standing still. You get 15% more mix than the walls hold.
 
@@ -48,14 +49,16 @@ The score is the share of the planned layers that were printed with no slump and
 - The mix that has left the batch always equals the wall plus the waste.
 - An open nozzle pumps a litre at each step, and that's waste unless it has entered a cell that
   needs a layer. A shut one pumps nothing outside a purge.
-- The hose clogs on the 60th tick that the flow is shut without pumping, and at no other time. The
-  purge takes 40 ticks, and wastes a litre in every fourth.
+- The hose clogs exactly when the flow is shut and it has been stiffening for 60 ticks. The purge
+  takes 40 ticks, and wastes a litre in every fourth.
+- However the flow is worked, concrete never stands in the hose for 4 seconds without a clog. The
+  hose never clogs sooner than 3 seconds after pumping.
 - A tick opens or shuts the flow only for a skip. Which cells can be skipped is only tested.
 - The job ends exactly when the mix is gone or every wall is at its full height.
 
 **The nozzle and the controls**
-- The nozzle steps at its gear's pace, except during a clog. It moves only at a step, by at most one
-  cell, and stays on the site. Once it's on a wall, it can't leave the walls with the flow open.
+- The nozzle steps at its gear's pace, except during a purge. It moves only at a step, by at most
+  one cell, and stays on the site. Once it's on a wall, it can't leave the walls with the flow open.
 - It takes a turn onto a wall at the next step, and with no turn waiting it follows its wall. Turns
   that have to wait, and driving across the floor, are only tested.
 - The driving keys don't move the nozzle, or change the clock, the plan, the walls, the mix or the

@@ -50,6 +50,14 @@ pub type Job {
   claim if @skip is :crossing { not @is_open }
   // However the flow is worked, concrete never stands in the hose for 4 seconds without a clog.
   claim if @hose is :clear(count) { count <= @stood_for < 80 }
+  // That's 3 seconds, and up to a step before the flow is shut and another after it's opened.
+  claim @since_step <= 10
+  claim match @hose {
+    :clear(0) => @stood_for <= @since_step
+    :clear(59) => @stood_for <= 10 + 59 + @since_step
+    :clear(count) => @stood_for <= 10 + count
+    :clogged(_) => true
+  }
   // The controls don't touch the clock, the concrete or the plan, and don't move the nozzle.
   claim every method except [tick, pump, waste_litre] {
     @now == old @now
@@ -155,17 +163,15 @@ pub fn Job.tick(edit self) -> Mishap? {
     }
   }
 
-  // A clear hose counts each tick that the flow is shut, and clogs at the 60th. Only pumping starts
-  // the count again.
-  claim if old @hose is :clear(shut_for) and not (old self).is_over() {
-    if not old @is_open and shut_for == 59 {
-      @hose == :clogged(40)
-    } else if @mix < old @mix {
+  // A clear hose counts each tick from the one in which the flow is shut, and only pumping ends the
+  // count. From the 60th on, it clogs if the flow is shut.
+  claim if old @hose is :clear(count) and not (old self).is_over() {
+    if @mix < old @mix or (count == 0 and @is_open) {
       @hose == :clear(0)
-    } else if old @is_open {
-      @hose == old @hose
+    } else if count == 59 and not @is_open {
+      @hose == :clogged(40)
     } else {
-      @hose is :clear(count) and count == shut_for + 1
+      @hose is :clear(next) and next == min(count + 1, 59)
     }
   }
 
@@ -187,19 +193,24 @@ pub fn Job.tick(edit self) -> Mishap? {
 
   if @is_over() { return none }
   @now += 1
-  was_clogged = @hose is :clogged(_)
-  @stood_for = proof_only(if was_clogged { 0 } else { @stood_for + 1 })
-  if @hose.is_spitting() { @waste_litre() }
-  @hose = @hose.after_tick(@is_open)
-  if was_clogged or @hose is :clogged(_) { return :clog }
+  if @hose is :clogged(_) {
+    if @hose.is_spitting() { @waste_litre() }
+    @hose = @hose.after_tick(@is_open)
+    @stood_for = proof_only(0)
+    return :clog
+  }
 
-  @since_step += 1
-  if @since_step < ticks_per_cell(@gear) { return none }
-
-  @since_step = 0
-  has_moved = @nozzle.step(@plan, @keeps_to_walls())
+  is_due = @since_step + 1 >= ticks_per_cell(@gear)
+  has_moved = is_due and @nozzle.step(@plan, @keeps_to_walls())
   if has_moved { @follow_skip() }
-  if @is_open { @pump(has_moved) } else { none }
+  @since_step = if is_due { 0 } else { @since_step + 1 }
+
+  // The hose comes after the step, since a skip may just have shut the flow.
+  is_pumping = is_due and @is_open
+  @hose = if is_pumping { hose.fresh } else { @hose.after_tick(@is_open) }
+  @stood_for = proof_only(if is_pumping { 0 } else { @stood_for + 1 })
+  if is_pumping { return @pump(has_moved) }
+  if @hose is :clogged(_) { :clog } else { none }
 }
 
 // Works the valve for a skip, as the nozzle enters a cell.
@@ -216,8 +227,6 @@ fn Job.follow_skip(edit self) {
 fn Job.pump(edit self, has_moved: Bool) -> Mishap? {
   require @mix > 0
 
-  @hose = hose.fresh
-  @stood_for = proof_only(0)
   if not has_moved or not @needs_layer(@nozzle.spot) {
     @waste_litre()
     return if has_moved { :spill } else { :puddle }
@@ -247,17 +256,15 @@ fn damage(stack: Stack, now: Ticks) -> Mishap? {
 
 // The rest is for the claims on `tick`. `before` and `after` are a job on either side of one tick.
 
-// The job isn't over, and its hose is clear and doesn't clog in the coming tick.
-spec fn is_running(job: Job) -> Bool {
-  not job.is_over() and job.hose is :clear(shut_for) and (job.is_open or shut_for < 59)
-}
+// The job isn't over, and its hose isn't being purged.
+spec fn is_running(job: Job) -> Bool { not job.is_over() and job.hose is :clear(_) }
 
 // The nozzle steps in the coming tick, at the speeds that README.md gives.
 spec fn is_step_due(job: Job) -> Bool {
   is_running(job) and job.since_step + 1 >= [11, 7, 5, 4, 3][job.gear - 1]
 }
 
-// The steps keep the gear's pace, and a clog holds them up.
+// The steps keep the gear's pace, and a purge holds them up.
 spec fn keeps_pace(before: Job, after: Job) -> Bool {
   counted = if is_running(before) { before.since_step + 1 } else { before.since_step }
   after.gear == before.gear and after.since_step == if is_step_due(before) { 0 } else { counted }

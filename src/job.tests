@@ -115,7 +115,25 @@ test "opening the flow saves the hose only if something is pumped" {
   (open_ticks, is_saved) = each((4, false), (5, true))
   _ = job.run(open_ticks)
   job.toggle_flow()
-  expect job.run(5) == if is_saved { [] } else { [:clog] }
+  expect job.run(5) == if is_saved { [] } else { [:clog, :clog, :clog, :clog, :clog] }
+}
+
+test "opening the flow at the last moment is in time, though the next step comes later" {
+  var job = corridor()
+  job.shift_down()
+  job.shift_down()
+  job.toggle_flow()
+  _ = job.run(59)
+  job.toggle_flow()
+  expect job.run(7) == [:puddle] and job.hose == hose.fresh
+}
+
+test "a clog makes the nozzle 40 ticks late" {
+  var job = Job(Plan("#".repeat(14)), 100)
+  job.toggle_flow()
+  job.steer(:east)
+  _ = job.run(13 * 5 + 40 - 1)
+  expect job.nozzle.spot.x == 12 and job.run(1) == [] and job.nozzle.spot.x == 13
 }
 
 test "shutting the flow for each step alone still clogs the hose" {

@@ -52,7 +52,7 @@ table flow_text(is_open: Bool, skip: Skip) -> Str {
 fn draw_hose(edit screen: Frame, state: Hose) {
   (text, stiffness, color) = match state {
     :clear(0) => ("clear", 0, paint.amber)
-    :clear(shut_for) => ("stiffening", shut_for, paint.amber)
+    :clear(stiff_for) => ("stiffening", stiff_for, paint.amber)
     :clogged(_) => ("CLOGGED", clog_ticks, paint.red)
   }
 
