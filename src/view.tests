@@ -129,6 +129,18 @@ test "x arms a skip, which shows on the nozzle" {
   expect player.reads("Flow", "will skip") and player.look().contains("╚xx╝")
 }
 
+test "a spill on the floor doesn't call for x, which can't skip the floor" {
+  var player = at_the_shed()
+  player.press(right)
+  player.wait(10)
+  player.press(" " + down)
+  player.wait(5)
+  player.press(" ")
+  player.wait(5)
+  expect player.reads("Waste", "1 L") and player.look().contains("Spilled")
+  expect not player.look().contains("Press x")
+}
+
 test "when the mix runs out, the side views show the damage" {
   var player = at_the_shed()
   player.press(down)
