@@ -3,7 +3,7 @@ import random
 import extra/tui { Color }
 import ./concrete { Layer, Stack }
 import ./houses { House }
-import ./plan { Spot }
+import ./plan { Spot, Tile }
 
 type Player { app: App = App.new(), session: ui.Session = ui.Session.new((80, 24)) }
 
@@ -139,6 +139,40 @@ test "a spill on the floor doesn't call for x, which can't skip the floor" {
   player.wait(5)
   expect player.reads("Waste", "1 L") and player.look().contains("Spilled")
   expect not player.look().contains("Press x")
+}
+
+// Returns whether a skip that's armed now would save the litre that the coming tick wastes.
+fn would_skip_save(site: Job) -> Bool {
+  var tried = copy site
+  if tried.skip is :off { tried.toggle_skip() }
+  _ = tried.tick()
+  tried.waste == site.waste
+}
+
+test "on any kind of cell, a spill calls for x exactly when x would have saved it" {
+  set_time_limit(120s)
+  var rng = random.new(1), spilled_on = List<Tile>()
+  for house in House.all {
+    var player = at_house(house)
+    player.press(right)
+    while player.app.stage is :printing {
+      if rng.below(8) == 0 { player.app.steer(Direction.all[rng.below(4)]) }
+      if rng.below(40) == 0 { player.app.job.toggle_flow() }
+      if rng.below(80) == 0 { player.app.job.toggle_skip() }
+      before = copy player.app.job
+      player.wait_unseen(1)
+      spot = player.app.job.nozzle.spot
+      has_spilled = player.app.job.waste > before.waste and spot != before.nozzle.spot
+      if has_spilled and player.app.stage is :printing {
+        message = player.look().lines()[21]
+        expect message.contains("Spilled")
+        expect (spot, message.contains("Press x")) == (spot, would_skip_save(before))
+        spilled_on.push_unique(before.plan.tile(spot))
+      }
+    }
+  }
+
+  expect Tile.all.all(tile => spilled_on.has(tile))
 }
 
 test "when the mix runs out, the side views show the damage" {
