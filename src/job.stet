@@ -19,7 +19,7 @@ pub table ticks_per_cell(gear: Gear) -> Ticks {
 }
 
 // `age` is the number of ticks since the cell was last printed.
-pub type Mishap = slump(age: Ticks) | seam(age: Ticks) | spill | puddle | clog
+pub type Mishap = slump(age: Ticks) | seam(age: Ticks) | spill(is_skippable: Bool) | puddle | clog
 
 // A skip shuts the flow over the next junction or opening, and opens it on the far side.
 pub type Skip = off | armed | crossing
@@ -229,7 +229,7 @@ fn Job.pump(edit self, has_moved: Bool) -> Mishap? {
 
   if not has_moved or not @needs_layer(@nozzle.spot) {
     @waste_litre()
-    return if has_moved { :spill } else { :puddle }
+    return if has_moved { :spill(@plan.is_skippable(@nozzle.spot)) } else { :puddle }
   }
 
   @mix -= 1
