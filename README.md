@@ -54,7 +54,8 @@ The score is the share of the planned layers that were printed with no slump and
 - However the flow is worked, concrete never stands in the hose for 4 seconds without a clog. The
   hose never clogs sooner than 3 seconds after pumping.
 - A tick opens or shuts the flow only for a skip. Which cells can be skipped is only tested.
-- The job ends exactly when the mix is gone or every wall is at its full height.
+- The job ends, and its report comes up, exactly when the mix is gone or every wall is at its full
+  height.
 
 **The nozzle and the controls**
 - The nozzle steps at its gear's pace, except during a purge. It moves only at a step, by at most
@@ -77,6 +78,8 @@ The score is the share of the planned layers that were printed with no slump and
 - A house scores 100 exactly when it's complete and has no slump or seam. The report counts no
   slumps, or no seams, exactly when there are none. Other counts and scores, the stars and the roof
   are only tested.
+- The end of a job raises that house's best score if it was beaten, and leaves the others alone.
+  That the scores survive a retry or a visit to the menu is only tested.
 
 It's only tested that every house can be printed with no flaw and no waste, by a scripted lap for
 each. The menu, the messages and the rest of what's drawn have example tests. The shape of a plan's

@@ -51,6 +51,18 @@ pub fn App.toggle_pause(edit self) {
 }
 
 pub fn App.tick(edit self) {
+  // The report comes up exactly when the job is over.
+  claim @stage == if @job.is_over() { :finished } else { old @stage }
+
+  // A house's best score changes only when that house is finished with a better one.
+  claim every house: House {
+    if house == @house and @job.is_over() {
+      @best_scores.get(house) == max((old @best_scores).get(house) else 0, Report(@job).score())
+    } else {
+      @best_scores.get(house) == (old @best_scores).get(house)
+    }
+  }
+
   if @job.tick() is some(mishap) { @notice = Notice { mishap, at: @job.now } }
   if @job.is_over() {
     @stage = :finished

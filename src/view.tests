@@ -225,6 +225,14 @@ test "six good laps earn three stars, which a worse try doesn't take away" {
   expect player.look().contains("Garden shed   ★★★ 100%") and player.look().contains("► Studio")
 }
 
+test "a score of 0 is shown beside its own house, and no other" {
+  var player = at_house(:cottage)
+  player.press(up)
+  player.wait_unseen(2000)
+  player.press("\x1b")
+  expect player.look().contains("Cottage       ☆☆☆ 0%") and player.look().count("%") == 1
+}
+
 test "any keys leave a screen that can be drawn" (house: u8, choices: [u8; 40]) {
   set_time_limit(120s)
   var player = Player {}
