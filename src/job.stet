@@ -147,6 +147,14 @@ pub fn Job.tick(edit self) -> Mishap? {
   claim (@nozzle.spot.x - old @nozzle.spot.x).abs() + (@nozzle.spot.y - old @nozzle.spot.y).abs()
     <= 1
 
+  // A step takes a turn onto a wall, or with no turn waiting follows the wall and keeps its
+  // heading.
+  claim if is_step_due(old self)
+      and (old @nozzle.turn else old @nozzle.heading) is some(way)
+      and @plan.is_track((old @nozzle.spot).toward(way)) {
+    @nozzle == Nozzle { spot: (old @nozzle.spot).toward(way), heading: way }
+  }
+
   // With the flow open, it never leaves the walls.
   claim if old @is_open and @plan.is_track(old @nozzle.spot) { @plan.is_track(@nozzle.spot) }
 
