@@ -48,6 +48,9 @@ fn handle_events(edit app: App) {
       and app.job.now == old app.job.now + 1
       and app.job.plan == old app.job.plan)
 
+  // It's the timer that runs the clock, and never a key.
+  claim if app.job.now > old app.job.now { ui.every returned true }
+
   match app.stage {
     :choosing => handle_menu(edit app)
     :waiting | :printing | :paused => handle_driving(edit app)
