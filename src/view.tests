@@ -114,6 +114,17 @@ test "a slump is reported with its ticks, and r starts again" {
   expect player.reads("Wall", "0 of 160 L")
 }
 
+test "a mishap's message stays for 3 seconds" {
+  var player = at_the_shed()
+  player.press("zz" + up)
+  player.wait(11)
+  player.press(right)
+  player.wait(59)
+  expect player.look().contains("Standing still")
+  player.wait(1)
+  expect not player.look().contains("Standing still")
+}
+
 test "the hose warns before it clogs" {
   var player = at_the_shed()
   player.press(" " + right)
