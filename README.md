@@ -63,8 +63,8 @@ The score is the share of the planned layers that were printed with no slump and
 - It takes a turn onto a wall at the next step, and with no turn waiting it follows its wall. Turns
   that have to wait, and driving across the floor, are only tested.
 - The driving keys don't move the nozzle, or change the clock, the plan, the walls, the mix or the
-  hose. No event moves the clock on by more than one tick. What each key does is only tested, and so
-  is when the clock runs.
+  hose. Only the timer moves the clock on, by one tick at a time. What each key does is only tested,
+  and so is when the timer runs.
 
 **What the player sees**
 - A begun and unfinished cell is given green, or a blank top row without color, exactly when a layer
