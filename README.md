@@ -54,8 +54,8 @@ The score is the share of the planned layers that were printed with no slump and
 - However the flow is worked, concrete never stands in the hose for 4 seconds without a clog. The
   hose never clogs sooner than 3 seconds after pumping.
 - A tick opens or shuts the flow only for a skip. Which cells can be skipped is only tested.
-- The job ends, and its report comes up, exactly when the mix is gone or every wall is at its full
-  height.
+- The job ends exactly when the mix is gone or every wall is at its full height. That the report is
+  then drawn is only tested.
 
 **The nozzle and the controls**
 - The nozzle steps at its gear's pace, except during a purge. It moves only at a step, by at most
