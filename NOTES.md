@@ -1,14 +1,7 @@
 # Notes
 
 ## Open questions
-- SPEC.md ends a job when the mix runs out. What if every wall reaches full height first? The job
-  ends there too, and the rest of the mix is never pumped, so it's neither wall nor waste.
-- Is a slumped layer waste? It's counted as wall. It bulges to half its height, and weighs the same.
-- Should "Cell ahead" judge the cell as it will be when the nozzle gets there? It judges it as it is
-  now, so it can say "drying, 299 ticks" just before a seam, or "soft" of a cell that hardens in
-  time. Only "ready" is a promise.
-- Should waste cost a star? It doesn't, unless the mix runs out, so a house can be "Flawless" with
-  all of its spare mix spilled.
+None.
 
 ## Rules that must always hold
 1. A layer has a weak seam exactly when I came back to that same cell too late, counted to the tick.
@@ -19,10 +12,20 @@
    and shutting it again before anything is pumped doesn't end a pause.
 5. When the plan shows a cell as ready, printing on it does no damage, then or in the next
    3 seconds.
-6. The side views show every slump and every seam, even in an inside wall.
-7. Every house can be printed without a flaw from the mix that comes with it.
+6. Whatever I draw, the game never crashes, and the side views show every slump and every seam,
+   even in an inside wall.
+7. Every built-in house can be printed without a flaw from the mix that comes with it.
+8. A house of my own is approved exactly when that very plan has been printed without a flaw, from
+   the mix that comes with it. Only prints of that house since its plan last changed count.
+9. However the game stops, what was saved is there next time. What's damaged or unreadable is never
+   destroyed.
 
 ## Other rules
+### Printing
+- When the walls are up, the rest of the mix is never pumped, so it's neither wall nor waste.
+- A slumped layer is wall, and not waste. It bulges to half its height, and weighs the same.
+- Waste costs no star, so a house can be "Flawless" with all of its spare mix spilled.
+- "Cell ahead" judges the cell as it is now, and not as it will be when the nozzle gets there.
 - Only the latest turn is remembered, and it's forgotten when the nozzle stops.
 - With the flow shut, a turn waits for a wall up to four cells ahead. If there's none, the nozzle
   leaves the wall at once. It never leaves the rectangle around the house.
@@ -40,3 +43,18 @@
   that cell.
 - A house gets one star for a score of 60, two for 90 and three for 100, and a roof only if no layer
   is missing.
+
+### Drawing and the menu
+- A house opens at the top left of the board, wherever it was drawn.
+- A pen that's down marks at once when it's lowered or changed. Marking a cell with what it already
+  has isn't a change, so u passes over it. u leaves the cursor where it is.
+- The board has unsaved changes when it differs from how it opened, so an untouched copy has none.
+- Any key but y answers a question with no, and does nothing else. Ctrl-C quits without asking.
+- A name that's too long can be typed, and is refused at Enter. A copy is offered no name.
+- After a house is deleted, the menu chooses the next one, or the one before if it was the last.
+
+### Keeping
+- A save that fails is tried again every second, and on quitting.
+- A damaged save is moved aside when there's first something new to save, and saving goes on. One
+  that can't be read at all stays where it is, and that game saves nothing.
+- A second game shows what was saved when it started. It saves nothing even after the first quits.
