@@ -32,7 +32,7 @@ pub fn draw(edit screen: Frame, job: Job, view: Elevation) {
 
   // The gables face east and west.
   width = sights.size * cell_columns + 2
-  slope = if view.side.is_horizontal() { width / (2 * roof_rows) } else { 2 }
+  slope = if view.side.is_horizontal() { max(width / (2 * roof_rows), 1) } else { 2 }
   draw_roof(edit screen, left - 1, width, slope, job.is_complete())
   screen.put(0, ground_row, "\"'".repeat(max_width * 2 + 1), ink(paint.green, paint.grass))
 }
@@ -77,9 +77,11 @@ fn layer_courses(layer: Layer, shade: Color) -> List<Course> {
   [joint, Course { text: "████", style: ink(shade, shade) }]
 }
 
-// Only finished walls get a roof. The others get its outline.
+// Only finished walls get a roof. The others get its outline. A narrow roof is lower, since its
+// sides meet sooner.
 fn draw_roof(edit screen: Frame, left: Int, width: Int, slope: Int, is_built: Bool) {
-  for step in 0..roof_rows {
+  rows = min(roof_rows, 1 + (width - 2) / (2 * slope))
+  for step in 0..rows {
     inset = step * slope
     row = ground_row - wall_rows - 1 - step
     span = width - 2 * inset - 2
@@ -87,7 +89,7 @@ fn draw_roof(edit screen: Frame, left: Int, width: Int, slope: Int, is_built: Bo
     if is_built {
       screen.put(left + inset, row, "▟{" ".repeat(span)}▙", ink(paint.clay))
       screen.put(left + inset + 1, row, "╰╯".repeat(span / 2), ink(paint.bark, paint.clay))
-    } else if step == roof_rows - 1 {
+    } else if step == rows - 1 {
       screen.put(left + inset + 1, row, "▔".repeat(span), paint.faint)
     }
   }

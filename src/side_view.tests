@@ -58,3 +58,16 @@ test "a house gets its roof only if no layer is missing, however flawed it is" {
 
   expect site.is_over() and has_roof(site) == is_enough
 }
+
+test "a roof of any width narrows toward its ridge, and stays in the middle of its walls" {
+  site = Job(Plan(List.filled(each(1..=9), "#".repeat(each(1..=14))).join("\n")), 1)
+  var screen = paint.blank_screen(), below = 0
+  draw(edit screen, site, Elevation { side: each(Direction.south, :east) })
+  rows = screen.text().lines()[3..7].reversed().filter(row => not row.is_blank())
+  expect rows.size >= 2
+  for row in rows {
+    left = row.find('/') else panic("a row of the roof has no left side")
+    expect left + row.trim_end().char_count() == 58 and (below == 0 or left > below)
+    below = left
+  }
+}
