@@ -10,12 +10,9 @@ pub table House | title: Str    | hint: Str {
   farmhouse     | "Farmhouse"   | "Four rooms. Find a short lap, and keep to the same order every time."
 }
 
-// Each house comes with this much more mix than its walls hold.
-const spare_percent = 15
-
 pub fn House.job(self) -> Job {
   plan = @plan()
-  Job(plan, plan.volume() * (100 + spare_percent) / 100)
+  Job(plan, plan.batch())
 }
 
 pub fn House.plan(self) -> Plan {

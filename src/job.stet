@@ -31,7 +31,7 @@ pub type Job {
   pub readonly mix: Litres,  // what's left of the batch
   pub readonly waste: Litres = 0,
   pub readonly now: Ticks = 0,
-  pub readonly nozzle: Nozzle = Nozzle { spot: Spot { x: 0, y: 0 } },
+  pub readonly nozzle: Nozzle,
   pub readonly gear: Gear = 3,
   pub readonly is_open: Bool = true,
   pub readonly skip: Skip = :off,
@@ -76,8 +76,10 @@ pub type Job {
 pub fn Job.new(take plan: Plan, batch: Litres) -> Job {
   claim result.batch == batch and result.mix == batch
   claim result.plan == plan and result.now == 0 and result.wall() == 0 and result.hose == :clear(0)
+  claim result.nozzle.spot == plan.start()
 
-  Job { stacks: List.filled(plan.tiles.size, Stack.new()), plan, batch, mix: batch }
+  nozzle = Nozzle { spot: plan.start() else panic("a plan with no wall can't be printed") }
+  Job { stacks: List.filled(plan.tiles.size, Stack.new()), plan, batch, mix: batch, nozzle }
 }
 
 pub fn Job.wall(self) -> Litres {

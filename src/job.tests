@@ -223,3 +223,7 @@ test "a second x doesn't end a crossing, but space does" {
   job.toggle_flow()
   expect job.skip is :off and job.run(5) == [:spill(true)]
 }
+
+test "the nozzle starts on the first wall, and not on the floor, a door or a window" {
+  expect Job(Plan(".DW#\n####"), 100).nozzle.spot == Spot { x: 3, y: 0 }
+}

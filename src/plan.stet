@@ -88,6 +88,29 @@ pub fn Plan.tile(self, spot: Spot) -> Tile {
 // Returns the number of layers in the finished house, over all of its cells.
 pub fn Plan.volume(self) -> Size { @tiles.sum(tile => tile.layers) }
 
+// Each house comes with this much more mix than its walls hold.
+const spare_percent = 15
+
+// Returns the litres of mix that come with a house of this plan.
+pub fn Plan.batch(self) -> Size {
+  claim 100 * result <= 115 * @volume() < 100 * (result + 1)
+
+  @volume() * (100 + spare_percent) / 100
+}
+
+// Returns where the nozzle starts, which is the first wall cell in reading order.
+pub fn Plan.start(self) -> Spot? {
+  claim if result is some(first) { @tile(first) is :wall }
+  claim every spot: Spot {
+    if @tile(spot) is :wall {
+      result is some(first) and (first.y < spot.y or (first.y == spot.y and first.x <= spot.x))
+    }
+  }
+
+  i = try @tiles.find(:wall)
+  Spot { x: i % @width, y: i / @width }
+}
+
 // The track is the line of the walls, which runs on through doors and windows.
 pub fn Plan.is_track(self, spot: Spot) -> Bool { @tile(spot) is not :floor }
 
