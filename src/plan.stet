@@ -85,6 +85,16 @@ pub fn Plan.tile(self, spot: Spot) -> Tile {
   if @has(spot) { @tiles[@index(spot)] } else { :floor }
 }
 
+// Returns the rectangle that has this top left corner. It may reach beyond the plan's edge.
+pub fn Plan.section(self, corner: Spot, width: Width, depth: Depth) -> Plan {
+  tiles = List.filled_by(width * depth, i => @tile(Spot {
+    x: corner.x + i % width,
+    y: corner.y + i / width,
+  }))
+
+  Plan { width, depth, tiles }
+}
+
 // Returns the number of layers in the finished house, over all of its cells.
 pub fn Plan.volume(self) -> Size { @tiles.sum(tile => tile.layers) }
 
