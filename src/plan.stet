@@ -85,6 +85,8 @@ pub fn Plan.tile(self, spot: Spot) -> Tile {
   if @has(spot) { @tiles[@index(spot)] } else { :floor }
 }
 
+pub fn Plan.set_tile(edit self, spot: Spot, tile: Tile) { @tiles[@index(spot)] = tile }
+
 // Returns the rectangle that has this top left corner. It may reach beyond the plan's edge.
 pub fn Plan.section(self, corner: Spot, width: Width, depth: Depth) -> Plan {
   tiles = List.filled_by(width * depth, i => @tile(Spot {
