@@ -1,7 +1,7 @@
 // The state of the interface, and what the player can do to it.
 import ./concrete { Ticks, ticks_per_second }
 import ./elevation
-import ./houses { House }
+import ./houses { BuiltIn }
 import ./job { Job, Mishap }
 import ./plan { Direction }
 import ./report { Report }
@@ -14,24 +14,24 @@ pub type Stage = choosing | waiting | printing | paused | finished
 data Notice { mishap: Mishap, at: Ticks }
 
 pub type App {
-  pub readonly house: House,
+  pub readonly house: BuiltIn,
   pub job: Job,
   pub readonly stage: Stage = :choosing,
-  pub readonly best_scores: Map<House, Int> = Map(),
+  pub readonly best_scores: Map<BuiltIn, Int> = Map(),
   pub readonly view_index: Size = 0,  // which side view is showing
   notice: Notice? = none,
 }
 
-pub fn App.new() -> App { App { house: :shed, job: House.shed.job() } }
+pub fn App.new() -> App { App { house: :shed, job: BuiltIn.shed.job() } }
 
 // Clears the site. Only the scores carry over.
-fn App.set_up(edit self, house: House, stage: Stage) {
+fn App.set_up(edit self, house: BuiltIn, stage: Stage) {
   self = App { house, job: house.job(), stage, best_scores: @best_scores }
 }
 
 // Shows the menu, and moves this many places down it.
 pub fn App.choose(edit self, step: Int) {
-  @set_up(House.all[(Int(@house) + step).floor_mod(House.all.size)], :choosing)
+  @set_up(BuiltIn.all[(Int(@house) + step).floor_mod(BuiltIn.all.size)], :choosing)
 }
 
 pub fn App.start(edit self) { @set_up(@house, :waiting) }
@@ -55,7 +55,7 @@ pub fn App.tick(edit self) {
   claim @stage == if @job.is_over() { :finished } else { old @stage }
 
   // A house's best score changes only when that house is finished with a better one.
-  claim every house: House {
+  claim every house: BuiltIn {
     if house == @house and @job.is_over() {
       @best_scores.get(house) == max((old @best_scores).get(house) else 0, Report(@job).score())
     } else {

@@ -4,7 +4,7 @@ import ./report { Report }
 
 // A gear, and one lap. "east:9" drives nine cells, "flow" opens or shuts it, and "skip" arms a
 // skip.
-fn solution(house: House) -> (Gear, Str) {
+fn solution(house: BuiltIn) -> (Gear, Str) {
   match house {
     :shed => (2, "east:9 south:6 west:9 north:6")
     :studio => (3, "east:7 south:3 flow skip north:3 east:3 south:6 west:10 north:6")
@@ -37,7 +37,7 @@ fn drive(edit site: Job, way: Direction) {
   for _ in 0..ticks_per_cell(site.gear) { _ = site.tick() }
 }
 
-fn after_six_laps(house: House, gear: Gear) -> Job {
+fn after_six_laps(house: BuiltIn, gear: Gear) -> Job {
   var site = house.job()
   while site.gear < gear { site.shift_up() }
   while site.gear > gear { site.shift_down() }
@@ -59,13 +59,13 @@ fn after_six_laps(house: House, gear: Gear) -> Job {
 }
 
 test "every house can be printed with no flaw and no waste" {
-  house = each(House.all)
+  house = each(BuiltIn.all)
   site = after_six_laps(house, solution(house).0)
   expect site.is_over() and Report(site).score() == 100 and site.waste == 0
 }
 
 test "the slowest gear leaves seams in every house" {
-  expect Report(after_six_laps(each(House.all), 1)).seams > 0
+  expect Report(after_six_laps(each(BuiltIn.all), 1)).seams > 0
 }
 
 test "the shed's report at each speed" {
@@ -75,6 +75,6 @@ test "the shed's report at each speed" {
 }
 
 test "the nozzle starts on a wall, and a hint fits on the screen" {
-  house = each(House.all)
+  house = each(BuiltIn.all)
   expect house.plan().tile(house.job().nozzle.spot) == :wall and house.hint.size <= 77
 }

@@ -3,7 +3,7 @@ import extra/tui { Frame, Style }
 import ./app { App }
 import ./concrete { bond_limit, ticks_per_second }
 import ./hose { clog_ticks }
-import ./houses { House }
+import ./houses { BuiltIn }
 import ./paint { ink }
 import ./plan { Plan, Tile, wall_layers }
 import ./report
@@ -25,7 +25,7 @@ const instructions = """
 pub fn draw(edit screen: Frame, app: App) {
   screen.put(0, 1, banner.pad_end(paint.screen_columns), banner_style)
   for row, line in instructions.lines() { screen.put(3, 3 + row, line, paint.plain) }
-  for row, house in House.all {
+  for row, house in BuiltIn.all {
     screen.put(5, 13 + row, house.title, paint.faint)
     if house == app.house { screen.put(3, 13 + row, "► {house.title}", paint.heading) }
     if app.best_scores.get(house) is some(score) {

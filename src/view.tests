@@ -2,7 +2,7 @@
 import random
 import extra/tui { Color }
 import ./concrete { Layer, Stack }
-import ./houses { House }
+import ./houses { BuiltIn }
 import ./plan { Spot, Tile }
 
 type Player { app: App = App.new(), session: ui.Session = ui.Session.new((80, 24)) }
@@ -50,7 +50,7 @@ const down = "\x1b[B"
 const right = "\x1b[C"
 const left = "\x1b[D"
 
-fn at_house(house: House) -> Player {
+fn at_house(house: BuiltIn) -> Player {
   var player = Player {}
   player.press(down.repeat(Int(house)) + "\r")
   player
@@ -163,7 +163,7 @@ fn would_skip_save(site: Job) -> Bool {
 test "on any kind of cell, a spill calls for x exactly when x would have saved it" {
   set_time_limit(120s)
   var rng = random.new(1), spilled_on = List<Tile>()
-  for house in House.all {
+  for house in BuiltIn.all {
     var player = at_house(house)
     player.press(right)
     while player.app.stage is :printing {
@@ -335,7 +335,7 @@ test "at every tick of five laps, the green cells are those that are safe to pri
 }
 
 test "however a house is steered, the green cells are those that are safe to print on" (
-  house: House,
+  house: BuiltIn,
   moves: [(Direction, u8); 20],
 ) {
   set_time_limit(120s)
@@ -363,7 +363,7 @@ test "the gauge is about the cell that the nozzle will enter, even if a turn is 
 
 // Wanders along the walls until the job ends. It sometimes doubles back, so it leaves slumps as
 // well as seams.
-fn after_wandering(house: House) -> Player {
+fn after_wandering(house: BuiltIn) -> Player {
   var player = at_house(house), rng = random.new(1)
   while player.app.stage is not :finished {
     here = player.app.job.nozzle
@@ -423,7 +423,7 @@ fn marked_cells(screen: Str, track: [Spot]) -> List<Spot> {
 }
 
 test "the arrow keys reach views that show every layer of every wall, inside or out" {
-  house = each(House.all)
+  house = each(BuiltIn.all)
   key = each(right, left)
   var player = after_wandering(house), seen = Set<Spot>(), cut_layers = ""
   site = copy player.app.job
