@@ -9,8 +9,7 @@ pub fn Report.new(job: Job) -> Report {
   claim result.sound <= result.planned and (result.missing == 0) == job.is_complete()
   claim (result.slumps == 0) == has_no_slump(job.stacks)
   claim (result.seams == 0) == has_no_seam(job.stacks)
-  claim (result.sound == result.planned)
-    == (job.is_complete() and has_no_slump(job.stacks) and has_no_seam(job.stacks))
+  claim (result.sound == result.planned) == is_flawless(job)
 
   proof counts_miss_no_flaw(job.stacks)
   planned = job.plan.volume()
@@ -21,6 +20,10 @@ pub fn Report.new(job: Job) -> Report {
     seams: job.stacks.sum(stack => stack.layers.count(layer => layer.has_seam)),
     missing: planned - job.wall(),
   }
+}
+
+pub spec fn is_flawless(job: Job) -> Bool {
+  job.is_complete() and has_no_slump(job.stacks) and has_no_seam(job.stacks)
 }
 
 spec fn has_no_slump(stacks: [Stack]) -> Bool {

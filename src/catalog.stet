@@ -1,0 +1,97 @@
+// The houses on the menu, and their best scores. A house is known by its place there: the built-in
+// ones come first, and then the player's own, oldest first.
+import ./design { Design }
+import ./houses { BuiltIn }
+import ./job { Job }
+import ./plan { Plan }
+import ./report { Report, is_flawless }
+
+pub const max_own_houses = 20
+pub const max_name_size = 16
+
+const first_own = BuiltIn.all.size
+
+type Score = Int where 0 <= it <= 100
+type Name = Text where 1 <= it.size <= max_name_size
+
+data OwnHouse { name: Name, plan: Design, best: Score? = none }
+
+pub type Catalog { built_in_scores: Map<BuiltIn, Score> = Map(), own: List<OwnHouse> = [] }
+  claim @own.size <= 20
+
+pub table BadName | message: Text {
+  empty           | "A house needs a name."
+  too_long        | "A name can't have more than 16 characters."
+  taken           | "Another house has that name."
+}
+
+pub fn Catalog.new() -> Catalog { Catalog {} }
+
+pub fn Catalog.size(self) -> Size { first_own + @own.size }
+
+pub fn Catalog.is_full(self) -> Bool { @own.size >= max_own_houses }
+
+// Returns none for the place of one of the player's own houses.
+pub fn built_in(place: Size) -> BuiltIn? { BuiltIn.all.get(place) }
+
+pub fn is_own(place: Size) -> Bool { place >= first_own }
+
+pub fn Catalog.name(self, place: Size) -> Text {
+  if built_in(place) is some(house) { house.title } else { @own[place - first_own].name }
+}
+
+pub fn Catalog.plan(self, place: Size) -> Plan {
+  if built_in(place) is some(house) { house.plan() } else { @own[place - first_own].plan }
+}
+
+pub fn Catalog.best(self, place: Size) -> Score? {
+  if built_in(place) is some(house) { return @built_in_scores.get(house) }
+  @own[place - first_own].best
+}
+
+// One of the player's houses is a draft until it's approved.
+pub fn Catalog.is_approved(self, place: Size) -> Bool { @best(place) == 100 }
+
+// Scores a finished job.
+pub fn Catalog.record(edit self, place: Size, job: Job) {
+  best = max(@best(place) else 0, Report(job).score())
+  if built_in(place) is some(house) {
+    @built_in_scores[house] = best
+  } else {
+    @own[place - first_own].best = best
+  }
+}
+
+// Adds a house at the end. Fails with a BadName.
+pub fn Catalog.add(edit self, typed_name: Str, take plan: Design) {
+  require not @is_full()
+
+  @own.push(OwnHouse { name: @free_name(typed_name, none), plan })
+}
+
+// Gives one of the player's houses this name and plan. Fails with a BadName.
+pub fn Catalog.change(edit self, place: Size, typed_name: Str, take plan: Design) {
+  require is_own(place) and place < @size()
+
+  name = @free_name(typed_name, place)
+  edit house = @own[place - first_own]
+  house = OwnHouse { name, best: if plan == house.plan { house.best } else { none }, plan }
+}
+
+pub fn Catalog.delete(edit self, place: Size) {
+  require is_own(place) and place < @size()
+
+  _ = @own.remove(place - first_own)
+}
+
+// Returns the name without its outer spaces. Only the house at `owner` may already have it.
+fn Catalog.free_name(self, typed: Str, owner: Size?) -> Name {
+  name = typed.trim()
+  if name.is_empty() { fail BadName.empty }
+  if name.size > max_name_size { fail BadName.too_long }
+  for place in 0..@size() {
+    if place != owner and @name(place).equals_no_case_ascii(name) { fail BadName.taken }
+  }
+
+  name
+}

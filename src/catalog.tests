@@ -1,0 +1,102 @@
+import ./plan { Direction }
+
+const block: Design = Plan("##\n##")
+const row: Design = Plan("##WD##")
+
+fn Catalog.names(self) -> List<Text> { List.filled_by(@size(), place => @name(place)) }
+
+fn with_blocks(names: [Str]) -> Catalog {
+  var houses = Catalog.new()
+  for name in names {
+    houses.add(name, block) catch _ { panic("a name was refused") }
+  }
+
+  houses
+}
+
+// Prints the block in laps with the flow shut for this many ticks before each cell.
+fn printed_block(rest: Int) -> Job {
+  var site = Job(block, block.batch())
+  while not site.is_over() {
+    for way in [Direction.east, :south, :west, :north] {
+      site.toggle_flow()
+      for _ in 0..rest { _ = site.tick() }
+      site.toggle_flow()
+      site.steer(way)
+      for _ in 0..5 { _ = site.tick() }
+    }
+  }
+
+  site
+}
+
+const flawless = printed_block(45)
+const slumped = printed_block(0)
+
+test "the player's houses follow the built-in five, oldest first" {
+  houses = with_blocks(["Zoo", "Arch"])
+  expect houses.names()
+    == ["Garden shed", "Studio", "Cottage", "Bungalow", "Farmhouse", "Zoo", "Arch"]
+  expect houses.plan(4) == BuiltIn.farmhouse.plan() and houses.plan(5) == block
+  expect not is_own(4) and is_own(5)
+}
+
+test "a name has 1 to 16 characters, and differs from every other, ignoring case" {
+  (name, why) = each(
+    ("", BadName.empty),
+    ("   ", :empty),
+    ("seventeen letters", :too_long),
+    (" garden SHED ", :taken),
+    ("hut", :taken),
+  )
+
+  var houses = with_blocks(["Hut", "Barn"])
+  expect houses.add(name, row) fails why
+  expect houses.change(6, name, row) fails why
+  expect houses == with_blocks(["Hut", "Barn"])
+}
+
+test "outer spaces are dropped before a name is measured" {
+  expect with_blocks(["Garden shed 2", "  sixteen  letters ", "?"]).names()[5..]
+    == ["Garden shed 2", "sixteen  letters", "?"]
+}
+
+test "a house is a draft until it scores 100, and a worse try doesn't take that away" {
+  var houses = with_blocks(["Hut"])
+  houses.record(5, slumped)
+  expect houses.best(5) == 16 and not houses.is_approved(5)
+  houses.record(5, flawless)
+  houses.record(5, slumped)
+  expect houses.best(5) == 100 and houses.is_approved(5)
+}
+
+test "a new name keeps the score, but a new plan clears it for good" {
+  var houses = with_blocks(["Hut"])
+  houses.record(5, flawless)
+  houses.change(5, each("Hut", "HUT", "Barn"), block)
+  expect houses.is_approved(5)
+  for plan in [row, block] {
+    houses.change(5, "Hut", plan)
+    expect houses.plan(5) == plan and houses.best(5) is none and not houses.is_approved(5)
+  }
+}
+
+test "a score stays with its own house when another is deleted or has the same plan" {
+  var houses = with_blocks(["A", "B", "C"])
+  houses.record(6, flawless)
+  houses.delete(5)
+  expect houses.names()[5..] == ["B", "C"] and houses.best(5) == 100 and houses.best(6) is none
+  houses.delete(5)
+  houses.add("B", block)
+  expect houses == with_blocks(["C", "B"])
+}
+
+test "there's room for 20 houses" {
+  var houses = Catalog.new()
+  for number in 0..20 {
+    expect not houses.is_full()
+    houses.add("{number}", block)
+  }
+
+  expect houses.is_full()
+}
