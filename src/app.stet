@@ -1,7 +1,7 @@
 // The state of the interface, and what the player can do to it.
+import ./catalog { Catalog }
 import ./concrete { Ticks, ticks_per_second }
 import ./elevation
-import ./houses { BuiltIn }
 import ./job { Job, Mishap }
 import ./plan { Direction }
 import ./report { Report }
@@ -14,33 +14,47 @@ pub type Stage = choosing | waiting | printing | paused | finished
 data Notice { mishap: Mishap, at: Ticks }
 
 pub type App {
-  pub readonly house: BuiltIn,
-  pub job: Job,
+  pub readonly catalog: Catalog,
+  pub readonly place: Size,  // which house is chosen
+  pub readonly job: Job,
   pub readonly stage: Stage = :choosing,
-  pub readonly best_scores: Map<BuiltIn, Int> = Map(),
   pub readonly view_index: Size = 0,  // which side view is showing
   notice: Notice? = none,
 }
+  // The job is always for the chosen house as it's drawn now, from the mix that comes with it.
+  claim @place < @catalog.size() and @catalog.is_job_for(@place, @job)
 
-pub fn App.new() -> App { App { house: :shed, job: BuiltIn.shed.job() } }
+pub fn App.new(take catalog: Catalog = Catalog.new()) -> App { clear_site(catalog, 0, :choosing) }
 
-// Clears the site. Only the scores carry over.
-fn App.set_up(edit self, house: BuiltIn, stage: Stage) {
-  self = App { house, job: house.job(), stage, best_scores: @best_scores }
+// Only the houses and their scores carry over from one job to the next.
+fn clear_site(take catalog: Catalog, place: Size, stage: Stage) -> App {
+  require place < catalog.size()
+
+  App { job: catalog.job(place), catalog, place, stage }
 }
+
+pub fn App.house_name(self) -> Text { @catalog.name(@place) }
 
 // Shows the menu, and moves this many places down it.
 pub fn App.choose(edit self, step: Int) {
-  @set_up(BuiltIn.all[(Int(@house) + step).floor_mod(BuiltIn.all.size)], :choosing)
+  self = clear_site(@catalog, (@place + step).floor_mod(@catalog.size()), :choosing)
 }
 
-pub fn App.start(edit self) { @set_up(@house, :waiting) }
+pub fn App.start(edit self) { self = clear_site(@catalog, @place, :waiting) }
 
 // Steering also starts the clock.
 pub fn App.steer(edit self, way: Direction) {
   @job.steer(way)
   @stage = :printing
 }
+
+pub fn App.toggle_flow(edit self) { @job.toggle_flow() }
+
+pub fn App.toggle_skip(edit self) { @job.toggle_skip() }
+
+pub fn App.shift_up(edit self) { @job.shift_up() }
+
+pub fn App.shift_down(edit self) { @job.shift_down() }
 
 pub fn App.toggle_pause(edit self) {
   @stage = match @stage {
@@ -55,19 +69,18 @@ pub fn App.tick(edit self) {
   claim @stage == if @job.is_over() { :finished } else { old @stage }
 
   // A house's best score changes only when that house is finished with a better one.
-  claim every house: BuiltIn {
-    if house == @house and @job.is_over() {
-      @best_scores.get(house) == max((old @best_scores).get(house) else 0, Report(@job).score())
+  claim every place in 0..@catalog.size() {
+    if place == @place and @job.is_over() {
+      @catalog.best(place) == max((old @catalog).best(place) else 0, Report(@job).score())
     } else {
-      @best_scores.get(house) == (old @best_scores).get(house)
+      @catalog.best(place) == (old @catalog).best(place)
     }
   }
 
   if @job.tick() is some(mishap) { @notice = Notice { mishap, at: @job.now } }
   if @job.is_over() {
     @stage = :finished
-    edit best = @best_scores.get_or_insert(@house, 0)
-    best = max(best, Report(@job).score())
+    @catalog.record(@place, @job)
   }
 }
 

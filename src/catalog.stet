@@ -52,8 +52,20 @@ pub fn Catalog.best(self, place: Size) -> Score? {
 // One of the player's houses is a draft until it's approved.
 pub fn Catalog.is_approved(self, place: Size) -> Bool { @best(place) == 100 }
 
+pub fn Catalog.job(self, place: Size) -> Job {
+  plan = @plan(place)
+  Job(plan, plan.batch())
+}
+
+// The job prints that very plan, from the mix that comes with it.
+pub spec fn Catalog.is_job_for(self, place: Size, job: Job) -> Bool {
+  job.plan == @plan(place) and job.batch == job.plan.volume() * 115 / 100
+}
+
 // Scores a finished job.
 pub fn Catalog.record(edit self, place: Size, job: Job) {
+  proved require place < @size() and @is_job_for(place, job) and job.is_over()
+
   best = max(@best(place) else 0, Report(job).score())
   if built_in(place) is some(house) {
     @built_in_scores[house] = best

@@ -1,5 +1,4 @@
 // The houses that come with the game. In a drawing, # is a wall, W a window and D a door.
-import ./job { Job }
 import ./plan { Plan }
 
 pub table BuiltIn | title: Str    | hint: Str {
@@ -8,11 +7,6 @@ pub table BuiltIn | title: Str    | hint: Str {
   cottage         | "Cottage"     | "Two rooms. Each lap crosses both junctions twice, so skip them once."
   bungalow        | "Bungalow"    | "Three rooms. With the flow shut, you can cut across the floor."
   farmhouse       | "Farmhouse"   | "Four rooms. Find a short lap, and keep to the same order every time."
-}
-
-pub fn BuiltIn.job(self) -> Job {
-  plan = @plan()
-  Job(plan, plan.batch())
 }
 
 pub fn BuiltIn.plan(self) -> Plan {

@@ -1,6 +1,9 @@
-import ./job { Gear, ticks_per_cell }
+import ./catalog { Catalog }
+import ./job { Gear, Job, ticks_per_cell }
 import ./plan { Direction }
 import ./report { Report }
+
+fn BuiltIn.job(self) -> Job { Catalog.new().job(Int(self)) }
 
 // A gear, and one lap. "east:9" drives nine cells, "flow" opens or shuts it, and "skip" arms a
 // skip.

@@ -8,7 +8,7 @@ import ./paint { ink, panel_column }
 import ./top_view
 
 pub fn draw(edit screen: Frame, app: App) {
-  screen.put(1, 0, app.house.title, paint.heading)
+  screen.put(1, 0, app.house_name(), paint.heading)
   top_view.draw(edit screen, app.job)
   draw_gauges(edit screen, app.job)
 

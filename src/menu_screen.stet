@@ -1,9 +1,9 @@
 // The first screen: how to play, and a choice of houses.
 import extra/tui { Frame, Style }
 import ./app { App }
+import ./catalog
 import ./concrete { bond_limit, ticks_per_second }
 import ./hose { clog_ticks }
-import ./houses { BuiltIn }
 import ./paint { ink }
 import ./plan { Plan, Tile, wall_layers }
 import ./report
@@ -25,16 +25,17 @@ const instructions = """
 pub fn draw(edit screen: Frame, app: App) {
   screen.put(0, 1, banner.pad_end(paint.screen_columns), banner_style)
   for row, line in instructions.lines() { screen.put(3, 3 + row, line, paint.plain) }
-  for row, house in BuiltIn.all {
-    screen.put(5, 13 + row, house.title, paint.faint)
-    if house == app.house { screen.put(3, 13 + row, "► {house.title}", paint.heading) }
-    if app.best_scores.get(house) is some(score) {
-      screen.put(19, 13 + row, "{report.stars(score)} {score}%", ink(paint.amber))
+  for place in 0..app.catalog.size() {
+    name = app.catalog.name(place)
+    screen.put(5, 13 + place, name, paint.faint)
+    if place == app.place { screen.put(3, 13 + place, "► {name}", paint.heading) }
+    if app.catalog.best(place) is some(score) {
+      screen.put(19, 13 + place, "{report.stars(score)} {score}%", ink(paint.amber))
     }
   }
 
   draw_preview(edit screen, app.job.plan)
-  screen.put(3, 22, app.house.hint, ink(paint.amber))
+  if catalog.built_in(app.place) is some(house) { screen.put(3, 22, house.hint, ink(paint.amber)) }
   paint.key_help(edit screen, [("↑↓", "choose"), ("enter", "print it"), ("q", "quit")])
 }
 

@@ -11,7 +11,7 @@ import ./side_view
 pub fn draw(edit screen: Frame, app: App) {
   views = elevation.all(app.job.plan)
   view = views[app.view_index]
-  title = "{app.house.title}, {view.title()} ({app.view_index + 1} of {views.size})"
+  title = "{app.house_name()}, {view.title()} ({app.view_index + 1} of {views.size})"
   screen.put(1, 0, title, paint.heading)
   side_view.draw(edit screen, app.job, view)
   draw_key_plan(edit screen, app.job.plan, view)

@@ -91,10 +91,10 @@ fn handle_driving(edit app: App) {
   claim is_same_work(old app.job, app.job)
 
   if pressed_direction() is some(way) { app.steer(way) }
-  if ui.is_pressed(:char(' ')) { app.job.toggle_flow() }
-  if is_letter_pressed('x') { app.job.toggle_skip() }
-  if is_letter_pressed('z') { app.job.shift_down() }
-  if is_letter_pressed('c') { app.job.shift_up() }
+  if ui.is_pressed(:char(' ')) { app.toggle_flow() }
+  if is_letter_pressed('x') { app.toggle_skip() }
+  if is_letter_pressed('z') { app.shift_down() }
+  if is_letter_pressed('c') { app.shift_up() }
   if is_letter_pressed('p') { app.toggle_pause() }
 }
 

@@ -168,8 +168,8 @@ test "on any kind of cell, a spill calls for x exactly when x would have saved i
     player.press(right)
     while player.app.stage is :printing {
       if rng.below(8) == 0 { player.app.steer(Direction.all[rng.below(4)]) }
-      if rng.below(40) == 0 { player.app.job.toggle_flow() }
-      if rng.below(80) == 0 { player.app.job.toggle_skip() }
+      if rng.below(40) == 0 { player.app.toggle_flow() }
+      if rng.below(80) == 0 { player.app.toggle_skip() }
       before = copy player.app.job
       player.wait_unseen(1)
       spot = player.app.job.nozzle.spot
