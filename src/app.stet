@@ -1,6 +1,8 @@
 // The state of the interface, and what the player can do to it.
+import ./board { Board }
 import ./catalog { Catalog }
 import ./concrete { Ticks, ticks_per_second }
+import ./editor { Editor }
 import ./elevation
 import ./job { Job, Mishap }
 import ./plan { Direction }
@@ -20,6 +22,7 @@ pub type App {
   pub readonly stage: Stage = :choosing,
   pub readonly view_index: Size = 0,  // which side view is showing
   notice: Notice? = none,
+  pub editor: Editor? = none,  // the drawing board, while it's open over the menu
 }
   // The job is always for the chosen house as it's drawn now, from the mix that comes with it.
   claim @place < @catalog.size() and @catalog.is_job_for(@place, @job)
@@ -41,6 +44,10 @@ pub fn App.choose(edit self, step: Int) {
 }
 
 pub fn App.start(edit self) { self = clear_site(@catalog, @place, :waiting) }
+
+pub fn App.draw_new(edit self) { @editor = Editor { board: Board.empty() } }
+
+pub fn App.draw_chosen(edit self) { @editor = Editor { board: Board(@catalog.plan(@place)) } }
 
 // Steering also starts the clock.
 pub fn App.steer(edit self, way: Direction) {

@@ -36,7 +36,13 @@ pub fn draw(edit screen: Frame, app: App) {
 
   draw_preview(edit screen, app.job.plan)
   if catalog.built_in(app.place) is some(house) { screen.put(3, 22, house.hint, ink(paint.amber)) }
-  paint.key_help(edit screen, [("↑↓", "choose"), ("enter", "print it"), ("q", "quit")])
+  paint.key_help(edit screen, [
+    ("↑↓", "choose"),
+    ("enter", "print it"),
+    ("n", "new"),
+    ("e", "copy"),
+    ("q", "quit"),
+  ])
 }
 
 table preview_cell(tile: Tile) -> (Str, Style) {

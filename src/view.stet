@@ -2,7 +2,10 @@
 import extra/term_ui as ui
 import extra/tui { Frame, Key }
 import ./app { App }
+import ./board { Board }
+import ./board_screen
 import ./concrete { ticks_per_second }
+import ./editor { Exit }
 import ./job { Job }
 import ./job_screen
 import ./menu_screen
@@ -14,12 +17,10 @@ const tick_time = 1s / ticks_per_second
 
 // This runs again after every key or timer, so the state changes only inside a handler.
 pub fn show(edit app: App) {
-  if is_letter_pressed('q') { ui.quit() }
-
   // The game stands still while the window is too small to show it.
   ui.with_size((columns, rows) => {
     if columns < screen_columns or rows < screen_rows {
-      ui.text("Make the window at least {screen_columns} by {screen_rows}, or press q to quit.")
+      show_too_small(edit app)
     } else {
       handle_events(edit app)
       left = (columns - screen_columns) / 2
@@ -29,9 +30,21 @@ pub fn show(edit app: App) {
   })
 }
 
+// Quitting is all that the player can do here, and it still asks before it loses a drawing.
+fn show_too_small(edit app: App) {
+  if app.editor?.mode is some(:asking(exit)) {
+    handle_asking(edit app, exit)
+    ui.text(board_screen.question)
+  } else {
+    if is_letter_pressed('q') { ask_to_leave(edit app, :quit) }
+    ui.text("Make the window at least {screen_columns} by {screen_rows}, or press q to quit.")
+  }
+}
+
 fn draw(app: App) -> Frame {
   var screen = paint.blank_screen()
   match app.stage {
+    :choosing if app.editor is some(editor) => board_screen.draw(edit screen, editor)
     :choosing => menu_screen.draw(edit screen, app)
     :waiting | :printing | :paused => job_screen.draw(edit screen, app)
     :finished => report_screen.draw(edit screen, app)
@@ -52,11 +65,13 @@ fn handle_events(edit app: App) {
   claim if app.job.now > old app.job.now { ui.every returned true }
 
   match app.stage {
+    :choosing if app.editor is not none => return handle_editor(edit app)
     :choosing => handle_menu(edit app)
     :waiting | :printing | :paused => handle_driving(edit app)
     :finished => handle_report(edit app)
   }
 
+  if is_letter_pressed('q') { ui.quit() }
   if is_letter_pressed('r') { app.start() }
   if ui.is_pressed(:escape) { app.choose(0) }
   if app.stage is :printing and ui.every("tick", tick_time) { app.tick() }
@@ -80,6 +95,54 @@ spec fn is_same_work(before: Job, after: Job) -> Bool {
 fn handle_menu(edit app: App) {
   if pressed_direction() is some(way) { app.choose(way.dy) }
   if ui.is_pressed(:enter) { app.start() }
+  if is_letter_pressed('n') { app.draw_new() }
+  if is_letter_pressed('e') { app.draw_chosen() }
+}
+
+fn handle_editor(edit app: App) {
+  edit editor = app.editor else return
+  match editor.mode {
+    :drawing => {
+      handle_board(edit editor.board)
+      if ui.is_pressed(:escape) { ask_to_leave(edit app, :to_menu) }
+      if is_letter_pressed('q') { ask_to_leave(edit app, :quit) }
+    }
+    :asking(exit) => handle_asking(edit app, exit)
+  }
+}
+
+fn handle_board(edit board: Board) {
+  if pressed_direction() is some(way) { board.move_cursor(way) }
+  if ui.is_pressed(:char(' ')) { board.toggle_pen() }
+  if is_letter_pressed('u') { board.undo() }
+  for i, pen in board_screen.pens {
+    if ui.is_pressed(:char(Char(u8('1' + i)))) { board.choose_pen(pen) }
+  }
+}
+
+// It leaves at once if there's nothing to lose.
+fn ask_to_leave(edit app: App, exit: Exit) {
+  if edit app.editor is some(editor) and editor.board.is_changed() {
+    editor.mode = :asking(exit)
+  } else {
+    leave(edit app, exit)
+  }
+}
+
+fn handle_asking(edit app: App, exit: Exit) {
+  is_yes = pressed_answer() else return
+  if is_yes {
+    leave(edit app, exit)
+  } else if edit app.editor is some(editor) {
+    editor.mode = :drawing
+  }
+}
+
+fn leave(edit app: App, exit: Exit) {
+  match exit {
+    :to_menu => app.choose(0)
+    :quit => ui.quit()
+  }
 }
 
 fn handle_report(edit app: App) {
@@ -113,6 +176,21 @@ fn pressed_direction() -> Direction? {
 
   none
 }
+
+// Takes any key but those with Ctrl or Alt, so that Ctrl-C still quits.
+fn pressed_key() -> Key? {
+  var pressed: Key? = none
+  ui.on_event(event => {
+    :key(key, :plain) = event else return false
+    pressed = key
+    true
+  })
+
+  pressed
+}
+
+// Only y means yes, and any other key means no.
+fn pressed_answer() -> Bool? { pressed_key().map(key => key is :char('y' | 'Y')) }
 
 // Caps Lock makes no difference.
 fn is_letter_pressed(letter: Char) -> Bool {

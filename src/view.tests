@@ -446,3 +446,137 @@ test "the arrow keys reach views that show every layer of every wall, inside or 
   // The shed alone has no inside wall. In the others, the cuts had both kinds of flaw to show.
   expect house is :shed or (cut_layers.contains("s") and cut_layers.contains("c"))
 }
+
+const escape = "\x1b"
+
+// Moves from the top left of the board to a cell, and marks it with the pen that has this key.
+fn Player.mark(edit self, x: Int, y: Int, pen: Str) {
+  @press("h".repeat(13) + "k".repeat(8) + "l".repeat(x) + "j".repeat(y) + pen + "  ")
+}
+
+// Draws a plan at the cursor, and leaves the cursor below it.
+fn Player.sketch(edit self, drawing: Str) {
+  for row in drawing.lines() {
+    for symbol in row.bytes {
+      @press("{1 + ("#WD.".find(symbol) else panic("a bad symbol"))}  l")
+    }
+
+    @press("h".repeat(min(row.size, 13)) + "j")
+  }
+}
+
+// Reads the board off the screen, as far as it's drawn on. The nozzle's start is an @.
+fn Player.board(edit self) -> Text {
+  lines = @look().lines().map(line => line.pad_end(80).char_list())
+  rows = List.filled_by(
+    9,
+    y => List
+      .filled_by(14, x => match lines[2 + 2 * y][2 + 4 * x] {
+        '█' => "#"
+        '·' => "."
+        symbol => "{symbol}"
+      })
+      .join(""),
+  )
+
+  rows.map(row => without_last_dots(row)).join("\n").trim_end()
+}
+
+fn without_last_dots(row: Str) -> Text {
+  row[..(row.bytes.find_last_where(symbol => symbol != '.') else -1) + 1]
+}
+
+fn at_the_board(drawing: Str = "") -> Player {
+  var player = Player {}
+  player.press("n")
+  player.sketch(drawing)
+  player
+}
+
+const square = "n"
+  + right
+  + right
+  + down
+  + " "
+  + right.repeat(9)
+  + down.repeat(6)
+  + left.repeat(9)
+  + up.repeat(6)
+
+test "n opens an empty board, which shows its keys, the pen and the litres" {
+  var player = at_the_board()
+  expect player.board() == "" and player.look().lines()[2].starts_with(" ┌· ┐ ·")
+  expect player.reads("Pen", "wall, lifted") and player.reads("Wall", "0 L")
+  expect player.look().contains("space down/up  u undo") and player.look().contains("2 WWWW window")
+  player.press("3 ")
+  expect player.reads("Pen", "door, down") and player.look().lines()[2].starts_with(" ╔DD╗ ·")
+}
+
+test "a pen that's down draws as it's steered, and u undoes a cell at a time" {
+  var player = Player {}
+  player.press(square)
+  expect player.reads("Wall", "180 L") and player.reads("Mix", "207 L")
+  expect player.board() == "\n..@#########\n" + "..#........#\n".repeat(5) + "..##########"
+  player.press("uU")
+  expect player.reads("Wall", "168 L") and player.reads("Pen", "wall, lifted")
+}
+
+test "the board shows where the nozzle will start, which is never on a window" {
+  var player = at_the_board("...####\n...#..#\n####..#\n#.....D\n##WW###")
+  expect player.board() == "...@###\n...#..#\n####..#\n#.....D\n##WW###"
+  expect player.reads("Wall", "106 L") and player.reads("Mix", "121 L")
+  player.mark(3, 0, "2")
+  expect player.board().starts_with("...W@##\n")
+  expect player.reads("Wall", "102 L") and player.reads("Mix", "117 L")
+}
+
+test "e opens the chosen house, and u goes back no further than that" {
+  var player = Player {}
+  player.press(down + "e4 ")
+  expect player.board().starts_with(".@#WW######\n")
+  player.press("uuu")
+  expect player.board().starts_with("@##WW######\n") and player.board().ends_with("\n##DD###WW##")
+}
+
+test "r and the menu's keys do nothing on the board" {
+  var player = at_the_board("####")
+  player.press("rnedy")
+  expect player.board() == "@###"
+}
+
+test "with unsaved changes, Esc and q ask first, and only y discards them" {
+  exit = each(escape, "q")
+  var player = at_the_board("####")
+  for answer in ["n", "q", escape, "\r", " ", "u"] {
+    player.press(exit)
+    expect player.look().contains("Discard your changes?")
+    player.press(answer)
+    expect not player.look().contains("Discard") and player.board() == "@###"
+    expect not player.session.has_quit()
+  }
+
+  player.press(exit)
+  player.press(each("y", "Y"))
+  expect player.session.has_quit() == (exit == "q")
+  expect exit == "q" or player.look().contains("► Garden shed")
+}
+
+test "with nothing to lose, Esc and q don't ask" {
+  exit = each(escape, "q")
+  var player = Player {}
+  player.press(each("n", "e", "n u", "e2 1 "))
+  player.press(exit)
+  expect player.session.has_quit() == (exit == "q")
+  expect exit == "q" or player.look().contains("► Garden shed")
+}
+
+test "in a window that's too small, q quits, but asks first if it would lose a drawing" {
+  (keys, asks) = each(("", false), ("\r", false), ("n", false), ("n ", true))
+  var player = Player {}
+  player.press(keys)
+  player.resize(60, 10)
+  player.press("q")
+  expect player.look().contains("Discard") == asks and player.session.has_quit() != asks
+  player.press("y")
+  expect player.session.has_quit()
+}

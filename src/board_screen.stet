@@ -1,0 +1,101 @@
+// The screen while a house is being drawn: the board, its readings, and a message.
+import extra/tui { Frame, Style }
+import ./board { Board }
+import ./editor { Editor }
+import ./paint { cell_columns, cell_rows, ink }
+import ./plan { Spot, Tile }
+
+pub const question = "Discard your changes? Press y to discard them, or any other key to go back."
+
+// The pens, in the order of their keys.
+pub const pens = [Tile.wall, :window, :door, :floor]
+
+const start_mark = "@@"
+
+pub fn draw(edit screen: Frame, editor: Editor) {
+  screen.put(1, 0, "Drawing board", paint.heading)
+  draw_cells(edit screen, editor.board)
+  draw_readings(edit screen, editor.board)
+  draw_legend(edit screen)
+  match editor.mode {
+    :drawing => paint.key_help(edit screen, [
+      ("←↑↓→", "move"),
+      ("1-4", "pen"),
+      ("space", "down/up"),
+      ("u", "undo"),
+      ("esc", "menu"),
+      ("q", "quit"),
+    ])
+    :asking(_) => {
+      screen.put(1, 21, question, ink(paint.amber))
+      paint.key_help(edit screen, [("y", "discard"), ("any other key", "keep drawing")])
+    }
+  }
+}
+
+// The two rows of a cell.
+table cell(tile: Tile) -> (Str, Str, Style) {
+  :floor  => (" ·  ", "    ", paint.faint)
+  :wall   => ("████", "████", ink(paint.cement))
+  :window => ("WWWW", "WWWW", ink(paint.glass))
+  :door   => ("DDDD", "DDDD", ink(paint.timber))
+}
+
+fn draw_cells(edit screen: Frame, board: Board) {
+  for y in 0..board.drawing.depth {
+    for x in 0..board.drawing.width {
+      (top, bottom, style) = cell(board.drawing.tile(Spot { x, y }))
+      put_cell(edit screen, Spot { x, y }, 0, [top, bottom], style)
+    }
+  }
+
+  if board.drawing.start() is some(start) {
+    put_cell(edit screen, start, 1, [start_mark], ink(paint.chalk, paint.red))
+  }
+
+  // The cursor takes the corners of its cell, so that the middle still shows what's there.
+  (left, right) = if board.is_pen_down {
+    (["╔", "╚"], ["╗", "╝"])
+  } else {
+    (["┌", "└"], ["┐", "┘"])
+  }
+
+  style = Style { ..ink(paint.amber), bold: true }
+  put_cell(edit screen, board.cursor, 0, left, style)
+  put_cell(edit screen, board.cursor, cell_columns - 1, right, style)
+}
+
+fn put_cell(edit screen: Frame, spot: Spot, indent: Int, rows: [Str], style: Style) {
+  for row, text in rows {
+    screen.put(1 + spot.x * cell_columns + indent, 2 + spot.y * cell_rows + row, text, style)
+  }
+}
+
+fn draw_readings(edit screen: Frame, board: Board) {
+  paint.reading(
+    edit screen,
+    2,
+    "Pen",
+    "{board.pen.name}, {if board.is_pen_down { "down" } else { "lifted" }}",
+  )
+  paint.reading(edit screen, 4, "Wall", "{board.drawing.volume()} L")
+  paint.reading(edit screen, 5, "Mix", "{board.drawing.batch()} L")
+}
+
+fn draw_legend(edit screen: Frame) {
+  var column = 1
+  for i, pen in pens {
+    (sample, _, style) = cell(pen)
+    screen.put(column, 22, "{i + 1}", paint.heading)
+    column = paint.swatch(edit screen, column + 2, 22, sample, style, pen.name)
+  }
+
+  _ = paint.swatch(
+    edit screen,
+    column,
+    22,
+    start_mark,
+    ink(paint.chalk, paint.red),
+    "nozzle starts",
+  )
+}
