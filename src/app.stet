@@ -2,7 +2,7 @@
 import ./board { Board }
 import ./catalog { Catalog }
 import ./concrete { Ticks, ticks_per_second }
-import ./editor { Editor }
+import ./editor { Editor, Naming }
 import ./elevation
 import ./job { Job, Mishap }
 import ./plan { Direction }
@@ -47,7 +47,31 @@ pub fn App.start(edit self) { self = clear_site(@catalog, @place, :waiting) }
 
 pub fn App.draw_new(edit self) { @editor = Editor { board: Board.empty() } }
 
-pub fn App.draw_chosen(edit self) { @editor = Editor { board: Board(@catalog.plan(@place)) } }
+// One of the player's houses opens to be changed, and a built-in one as a new copy.
+pub fn App.draw_chosen(edit self) {
+  present_name: Text? = if catalog.is_own(@place) { @house_name() } else { none }
+  @editor = Editor { board: Board(@catalog.plan(@place)), present_name }
+}
+
+// Saves the drawing under the name that's been typed and chooses it, or refuses the name.
+pub fn App.save_drawing(edit self) {
+  edit editor = @editor else return
+  :naming(naming) = editor.mode else return
+  var houses = copy @catalog
+  is_new = editor.present_name is none
+  {
+    if is_new {
+      houses.add(naming.typed, naming.plan)
+    } else {
+      houses.change(@place, naming.typed, naming.plan)
+    }
+  } catch refusal {
+    editor.mode = :naming(Naming { ..naming, refusal })
+    return
+  }
+
+  self = clear_site(houses, if is_new { houses.size() - 1 } else { @place }, :choosing)
+}
 
 // Steering also starts the clock.
 pub fn App.steer(edit self, way: Direction) {

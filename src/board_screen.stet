@@ -1,7 +1,7 @@
 // The screen while a house is being drawn: the board, its readings, and a message.
 import extra/tui { Frame, Style }
 import ./board { Board }
-import ./editor { Editor }
+import ./editor { Editor, Naming }
 import ./paint { cell_columns, cell_rows, ink }
 import ./plan { Spot, Tile }
 
@@ -11,6 +11,7 @@ pub const question = "Discard your changes? Press y to discard them, or any othe
 pub const pens = [Tile.wall, :window, :door, :floor]
 
 const start_mark = "@@"
+const name_columns = 24
 
 pub fn draw(edit screen: Frame, editor: Editor) {
   screen.put(1, 0, "Drawing board", paint.heading)
@@ -18,18 +19,36 @@ pub fn draw(edit screen: Frame, editor: Editor) {
   draw_readings(edit screen, editor.board)
   draw_legend(edit screen)
   match editor.mode {
-    :drawing => paint.key_help(edit screen, [
-      ("←↑↓→", "move"),
-      ("1-4", "pen"),
-      ("space", "down/up"),
-      ("u", "undo"),
-      ("esc", "menu"),
-      ("q", "quit"),
-    ])
+    :drawing => {
+      if editor.refusal() is some(fault) { screen.put(1, 21, fault.message, ink(paint.rust)) }
+      paint.key_help(edit screen, [
+        ("←↑↓→", "move"),
+        ("1-4", "pen"),
+        ("space", "down/up"),
+        ("u", "undo"),
+        ("enter", "save"),
+        ("esc", "menu"),
+        ("q", "quit"),
+      ])
+    }
+    :naming(naming) => {
+      draw_name(edit screen, naming)
+      paint.key_help(edit screen, [("enter", "save"), ("backspace", "erase"), ("esc", "board")])
+    }
     :asking(_) => {
       screen.put(1, 21, question, ink(paint.amber))
       paint.key_help(edit screen, [("y", "discard"), ("any other key", "keep drawing")])
     }
+  }
+}
+
+// A name that's too long for its field shows its end, where the typing is.
+fn draw_name(edit screen: Frame, naming: Naming) {
+  is_cut = naming.typed.size > name_columns
+  shown = if is_cut { "…{naming.typed.last_bytes(name_columns - 1)}" } else { naming.typed }
+  screen.put(1, 21, "Name: {shown}_", paint.heading)
+  if naming.refusal is some(refusal) {
+    screen.put(name_columns + 10, 21, refusal.message, ink(paint.rust))
   }
 }
 

@@ -1,8 +1,49 @@
 // A house on the drawing board, from opening it to saving it or giving it up.
 import ./board { Board }
+import ./catalog { BadName }
+import ./design { Design, Fault }
 
 pub type Exit = to_menu | quit
 
-pub type Mode = drawing | asking(Exit)
+// The drawing has been checked, and is waiting for its name.
+pub data Naming { plan: Design, typed: Text, refusal: BadName? = none }
 
-pub data Editor { board: Board, mode: Mode = :drawing }
+pub type Mode = drawing | naming(Naming) | asking(Exit)
+
+pub data Editor {
+  board: Board,
+  // The name of the player's own house that's being changed, or none for a new house or a copy.
+  present_name: Text? = none,
+  mode: Mode = :drawing,
+  was_refused: Bool = false,
+}
+
+pub fn Editor.has_unsaved_work(self) -> Bool { @board.is_changed() or @mode is :naming(_) }
+
+// Goes on to the name if the drawing makes a house.
+pub fn Editor.check(edit self) {
+  plan = design.from_drawing(@board.drawing) catch _ {
+    @was_refused = true
+    return
+  }
+
+  @was_refused = false
+  @mode = :naming(Naming { plan, typed: @present_name else "" })
+}
+
+// After a refusal, returns what's wrong with the drawing for as long as something is.
+pub fn Editor.refusal(self) -> Fault? {
+  if not @was_refused { return none }
+  _ = design.from_drawing(@board.drawing) catch fault { return fault }
+  none
+}
+
+pub fn Naming.type_char(edit self, char: Char) {
+  if char is ' '..='~' { @typed.push_char(char) }
+  @refusal = none
+}
+
+pub fn Naming.erase(edit self) {
+  _ = @typed.pop()
+  @refusal = none
+}

@@ -25,24 +25,43 @@ const instructions = """
 pub fn draw(edit screen: Frame, app: App) {
   screen.put(0, 1, banner.pad_end(paint.screen_columns), banner_style)
   for row, line in instructions.lines() { screen.put(3, 3 + row, line, paint.plain) }
-  for place in 0..app.catalog.size() {
-    name = app.catalog.name(place)
-    screen.put(5, 13 + place, name, paint.faint)
-    if place == app.place { screen.put(3, 13 + place, "► {name}", paint.heading) }
-    if app.catalog.best(place) is some(score) {
-      screen.put(19, 13 + place, "{report.stars(score)} {score}%", ink(paint.amber))
-    }
-  }
-
+  for place in 0..app.catalog.size() { draw_house(edit screen, 13 + place, app, place) }
   draw_preview(edit screen, app.job.plan)
-  if catalog.built_in(app.place) is some(house) { screen.put(3, 22, house.hint, ink(paint.amber)) }
+  screen.put(3, 22, hint(app), ink(paint.amber))
   paint.key_help(edit screen, [
     ("↑↓", "choose"),
     ("enter", "print it"),
     ("n", "new"),
-    ("e", "copy"),
+    ("e", if catalog.is_own(app.place) { "change" } else { "copy" }),
     ("q", "quit"),
   ])
+}
+
+fn draw_house(edit screen: Frame, row: Int, app: App, place: Size) {
+  name = app.catalog.name(place)
+  screen.put(5, row, name, paint.faint)
+  if place == app.place { screen.put(3, row, "► {name}", paint.heading) }
+  if app.catalog.best(place) is some(score) {
+    screen.put(22, row, "{report.stars(score)} {score}%", ink(paint.amber))
+  }
+
+  if catalog.is_own(place) {
+    screen.put(
+      31,
+      row,
+      if app.catalog.is_approved(place) { "approved" } else { "draft" },
+      paint.plain,
+    )
+  }
+}
+
+fn hint(app: App) -> Text {
+  if catalog.built_in(app.place) is some(house) { return house.hint }
+  if app.catalog.is_approved(app.place) {
+    "Your own design, and you've printed it without a flaw."
+  } else {
+    "Your own design. Score 100 to show that it can be printed without a flaw."
+  }
 }
 
 table preview_cell(tile: Tile) -> (Str, Style) {
@@ -55,6 +74,6 @@ table preview_cell(tile: Tile) -> (Str, Style) {
 fn draw_preview(edit screen: Frame, plan: Plan) {
   for spot in plan.track() {
     (text, style) = preview_cell(plan.tile(spot))
-    screen.put(40 + 2 * spot.x, 12 + spot.y, text, style)
+    screen.put(44 + 2 * spot.x, 12 + spot.y, text, style)
   }
 }

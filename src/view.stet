@@ -101,11 +101,19 @@ fn handle_menu(edit app: App) {
 
 fn handle_editor(edit app: App) {
   edit editor = app.editor else return
-  match editor.mode {
+  match edit editor.mode {
     :drawing => {
       handle_board(edit editor.board)
+      if ui.is_pressed(:enter) { editor.check() }
       if ui.is_pressed(:escape) { ask_to_leave(edit app, :to_menu) }
       if is_letter_pressed('q') { ask_to_leave(edit app, :quit) }
+    }
+    :naming(naming) => match (pressed_key() else return) {
+      :char(char) => naming.type_char(char)
+      :backspace => naming.erase()
+      :escape => editor.mode = :drawing
+      :enter => app.save_drawing()
+      else => {}
     }
     :asking(exit) => handle_asking(edit app, exit)
   }
@@ -122,7 +130,7 @@ fn handle_board(edit board: Board) {
 
 // It leaves at once if there's nothing to lose.
 fn ask_to_leave(edit app: App, exit: Exit) {
-  if edit app.editor is some(editor) and editor.board.is_changed() {
+  if edit app.editor is some(editor) and editor.has_unsaved_work() {
     editor.mode = :asking(exit)
   } else {
     leave(edit app, exit)

@@ -233,7 +233,7 @@ test "six good laps earn three stars, which a worse try doesn't take away" {
   player.wait(3 * 184)
   expect player.look().contains("Condemned")
   player.press("\r")
-  expect player.look().contains("Garden shed   ★★★ 100%") and player.look().contains("► Studio")
+  expect player.look().contains("Garden shed      ★★★ 100%") and player.look().contains("► Studio")
 }
 
 test "a score of 0 is shown beside its own house, and no other" {
@@ -241,7 +241,7 @@ test "a score of 0 is shown beside its own house, and no other" {
   player.press(up)
   player.wait_unseen(2000)
   player.press("\x1b")
-  expect player.look().contains("Cottage       ☆☆☆ 0%") and player.look().count("%") == 1
+  expect player.look().contains("Cottage          ☆☆☆ 0%") and player.look().count("%") == 1
 }
 
 test "any keys leave a screen that can be drawn" (house: u8, choices: [u8; 40]) {
@@ -255,7 +255,11 @@ test "any keys leave a screen that can be drawn" (house: u8, choices: [u8; 40]) 
 
     // Some of these jobs run to their end.
     player.wait_unseen(choice)
-    expect player.look().contains("q quit")
+    expect player.look().contains(match player.app.editor?.mode {
+      some(:naming(_)) => "esc board"
+      some(:asking(_)) => "y discard"
+      else => "q quit"
+    })
   }
 }
 
@@ -571,7 +575,7 @@ test "with nothing to lose, Esc and q don't ask" {
 }
 
 test "in a window that's too small, q quits, but asks first if it would lose a drawing" {
-  (keys, asks) = each(("", false), ("\r", false), ("n", false), ("n ", true))
+  (keys, asks) = each(("", false), ("\r", false), ("n", false), ("n ", true), ("e\r", true))
   var player = Player {}
   player.press(keys)
   player.resize(60, 10)
@@ -579,4 +583,156 @@ test "in a window that's too small, q quits, but asks first if it would lose a d
   expect player.look().contains("Discard") == asks and player.session.has_quit() != asks
   player.press("y")
   expect player.session.has_quit()
+}
+
+const backspace = "\x7f"
+
+// Checks the drawing, and saves it under this name in place of any that's offered.
+fn Player.save_as(edit self, name: Str) { @press("\r" + backspace.repeat(16) + name + "\r") }
+
+// Returns the words of the menu's row for the chosen house.
+fn Player.chosen(edit self) -> Text {
+  row = @look().lines().first_where(line => line.starts_with("   ► ")) else return "no menu"
+  row.char_list().first_items(40)[5..].map(char => "{char}").join("").words().list().join(" ")
+}
+
+// Prints the chosen house, which is 10 cells by 7, in six clockwise laps at speed 2 or 3.
+fn Player.print_laps(edit self, speed: Int) {
+  @press(if speed == 2 { "\rz" } else { "\r" })
+  for _ in 0..6 {
+    for (key, cells) in [(right, 9), (down, 6), (left, 9), (up, 6)] {
+      @press(key)
+      @wait_unseen(cells * if speed == 2 { 7 } else { 5 })
+    }
+  }
+}
+
+fn with_square() -> Player {
+  var player = Player {}
+  player.press(square)
+  player.save_as("Square")
+  player
+}
+
+test "a saved house is sixth on the menu, and is a draft until it scores 100" {
+  var player = with_square()
+  expect player.chosen() == "Square draft" and player.look().lines()[18].starts_with("   ► Square")
+  expect player.look().lines()[12].ends_with(" " + "█".repeat(20))
+  expect (player.app.job.plan.width, player.app.job.plan.depth) == (10, 7)
+
+  player.print_laps(3)
+  expect player.look().starts_with(" Square, from the south") and player.app.job.now == 900
+  expect player.reads("Slumps", "30") and player.reads("Weak seams", "0")
+  player.press(escape)
+  expect player.chosen() == "Square ★☆☆ 83% draft"
+
+  player.print_laps(2)
+  expect player.app.job.now == 1260 and player.reads("Waste", "0 L")
+  player.press(escape)
+  expect player.chosen() == "Square ★★★ 100% approved"
+}
+
+test "an approval outlasts a new name and an undone change, but not a saved one" {
+  var player = with_square()
+  player.print_laps(2)
+  player.press(escape)
+  player.press("e\r")
+  expect player.look().contains("Name: Square_")
+  player.press(backspace.repeat(6) + "quarry road\r")
+  expect player.chosen() == "quarry road ★★★ 100% approved" and not player.session.has_quit()
+
+  player.press("el3 u\r\r")
+  expect player.chosen() == "quarry road ★★★ 100% approved"
+  player.press("el3 \r\r")
+  expect player.chosen() == "quarry road draft" and player.app.job.batch == 200
+  player.press("el \r\r")
+  expect player.chosen() == "quarry road draft" and player.app.job.batch == 207
+  expect player.app.catalog.size() == 6
+}
+
+test "the same plan at another place on the board is still approved" {
+  var player = with_square()
+  player.print_laps(2)
+  player.press(escape)
+  lap = " " + "l".repeat(9) + "j".repeat(6) + "h".repeat(9) + "k".repeat(6) + " "
+  player.press("e4" + lap + "1lllljj" + lap)
+  expect player.board().starts_with("\n\n....@#########\n")
+  player.press("\r\r")
+  expect player.chosen() == "Square ★★★ 100% approved"
+}
+
+test "discarded changes leave a house as it was" {
+  var player = with_square()
+  before = copy player.app.catalog
+  player.press("e3 \rnew")
+  for key in [escape, escape, "y"] { player.press(key) }
+  expect player.chosen() == "Square draft" and player.app.catalog == before
+}
+
+test "Enter refuses a drawing that isn't a house, says why, and keeps it" {
+  (drawing, why) = each(
+    ("", "at least four wall cells"),
+    ("##WD#", "at least four wall cells"),
+    ("####\n....####", "must join side to side"),
+  )
+
+  var player = at_the_board(drawing)
+  before = player.board()
+  expect before.replace("@", "#") == drawing and not player.look().contains(why)
+  player.press("\r")
+  expect player.look().contains(why) and player.board() == before
+  expect not player.look().contains("Name:")
+}
+
+test "a refusal goes away when the drawing is mended" {
+  var player = at_the_board("##WD#")
+  player.press("\r")
+  player.mark(5, 0, "1")
+  expect not player.look().contains("at least four")
+  expect player.reads("Wall", "26 L") and player.reads("Mix", "29 L")
+  player.save_as("Garden shed 2")
+  expect player.chosen() == "Garden shed 2 draft"
+}
+
+test "a name that's refused says why, and can be mended" {
+  (name, why) = each(
+    ("", "A house needs a name."),
+    (" garden SHED ", "Another house has that name."),
+    ("x".repeat(100), "A name can't have more than 16 characters."),
+  )
+
+  var player = at_the_board("####")
+  player.save_as(name)
+  expect player.look().contains(why) and player.app.catalog.size() == 5
+  player.press(backspace.repeat(101) + " sixteen  letters ")
+  expect not player.look().contains(why)
+  player.press("\r")
+  expect player.look().contains("► sixteen  letters          draft")
+}
+
+test "in a name, every printable ASCII key is text, and no other key is" {
+  var player = at_the_board("####")
+  player.press("\r")
+  for byte in u8(' ')..='~' {
+    player.press("{Char(byte)}é\t{up}")
+    expect player.look().contains("Name: {Char(byte)}_") and not player.session.has_quit()
+    player.press(backspace)
+  }
+
+  player.press(escape)
+  expect player.board() == "@###" and player.look().contains("u undo")
+}
+
+test "a copy is a new draft with no score, and the built-in house keeps its own" {
+  var player = Player {}
+  player.print_laps(2)
+  player.press(escape)
+  player.press("e\r")
+  expect player.look().contains("Name: _")
+  player.press("Mine\r\r")
+  expect player.reads("Wall", "0 of 160 L") and player.reads("Mix", "184 L")
+  player.press(escape)
+  expect player.chosen() == "Mine draft"
+  player.press(down)
+  expect player.chosen() == "Garden shed ★★★ 100%"
 }
