@@ -13,6 +13,9 @@ const notice_ticks = 3 * ticks_per_second
 // A job's clock runs only while it's `printing`.
 pub type Stage = choosing | waiting | printing | paused | finished
 
+// What the menu says back to a key.
+pub type Reply = too_many_houses | not_your_own | confirm_deletion
+
 data Notice { mishap: Mishap, at: Ticks }
 
 pub type App {
@@ -22,6 +25,7 @@ pub type App {
   pub readonly stage: Stage = :choosing,
   pub readonly view_index: Size = 0,  // which side view is showing
   notice: Notice? = none,
+  pub readonly reply: Reply? = none,
   pub editor: Editor? = none,  // the drawing board, while it's open over the menu
 }
   // The job is always for the chosen house as it's drawn now, from the mix that comes with it.
@@ -45,12 +49,17 @@ pub fn App.choose(edit self, step: Int) {
 
 pub fn App.start(edit self) { self = clear_site(@catalog, @place, :waiting) }
 
-pub fn App.draw_new(edit self) { @editor = Editor { board: Board.empty() } }
+pub fn App.draw_new(edit self) { @open(Editor { board: Board.empty() }) }
 
 // One of the player's houses opens to be changed, and a built-in one as a new copy.
 pub fn App.draw_chosen(edit self) {
   present_name: Text? = if catalog.is_own(@place) { @house_name() } else { none }
-  @editor = Editor { board: Board(@catalog.plan(@place)), present_name }
+  @open(Editor { board: Board(@catalog.plan(@place)), present_name })
+}
+
+// A house that there'd be no room for is refused before any work goes into it.
+fn App.open(edit self, take editor: Editor) {
+  if editor.is_new() and @catalog.is_full() { @reply = :too_many_houses } else { @editor = editor }
 }
 
 // Saves the drawing under the name that's been typed and chooses it, or refuses the name.
@@ -58,7 +67,7 @@ pub fn App.save_drawing(edit self) {
   edit editor = @editor else return
   :naming(naming) = editor.mode else return
   var houses = copy @catalog
-  is_new = editor.present_name is none
+  is_new = editor.is_new()
   {
     if is_new {
       houses.add(naming.typed, naming.plan)
@@ -71,6 +80,17 @@ pub fn App.save_drawing(edit self) {
   }
 
   self = clear_site(houses, if is_new { houses.size() - 1 } else { @place }, :choosing)
+}
+
+pub fn App.ask_to_delete(edit self) {
+  @reply = if catalog.is_own(@place) { :confirm_deletion } else { :not_your_own }
+}
+
+// Deletes the chosen house, which is one of the player's, and chooses its neighbor.
+pub fn App.delete_chosen(edit self) {
+  var houses = copy @catalog
+  houses.delete(@place)
+  self = clear_site(houses, min(@place, houses.size() - 1), :choosing)
 }
 
 // Steering also starts the clock.

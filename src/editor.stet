@@ -18,6 +18,8 @@ pub data Editor {
   was_refused: Bool = false,
 }
 
+pub fn Editor.is_new(self) -> Bool { @present_name is none }
+
 pub fn Editor.has_unsaved_work(self) -> Bool { @board.is_changed() or @mode is :naming(_) }
 
 // Goes on to the name if the drawing makes a house.

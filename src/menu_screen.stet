@@ -1,6 +1,6 @@
 // The first screen: how to play, and a choice of houses.
 import extra/tui { Frame, Style }
-import ./app { App }
+import ./app { App, Reply }
 import ./catalog
 import ./concrete { bond_limit, ticks_per_second }
 import ./hose { clog_ticks }
@@ -10,6 +10,9 @@ import ./report
 
 const banner = "   P R I N T   T H E   H O U S E   I N   L A P S"
 const banner_style = Style { ..ink(paint.night, paint.cement), bold: true }
+
+const list_top = 13
+const list_rows = 7
 
 const instructions = """
   Steer the nozzle round the plan until the walls are {wall_layers} layers high.
@@ -25,16 +28,38 @@ const instructions = """
 pub fn draw(edit screen: Frame, app: App) {
   screen.put(0, 1, banner.pad_end(paint.screen_columns), banner_style)
   for row, line in instructions.lines() { screen.put(3, 3 + row, line, paint.plain) }
-  for place in 0..app.catalog.size() { draw_house(edit screen, 13 + place, app, place) }
+  draw_list(edit screen, app)
   draw_preview(edit screen, app.job.plan)
-  screen.put(3, 22, hint(app), ink(paint.amber))
-  paint.key_help(edit screen, [
-    ("↑↓", "choose"),
-    ("enter", "print it"),
-    ("n", "new"),
-    ("e", if catalog.is_own(app.place) { "change" } else { "copy" }),
-    ("q", "quit"),
-  ])
+  if app.reply is some(reply) {
+    screen.put(3, 22, reply_text(reply, app.house_name()), ink(paint.rust))
+  } else {
+    screen.put(3, 22, hint(app), ink(paint.amber))
+  }
+
+  paint.key_help(edit screen, keys(app))
+}
+
+fn keys(app: App) -> List<(Str, Str)> {
+  if app.reply is some(:confirm_deletion) { return [("y", "delete"), ("any other key", "keep it")] }
+
+  var shown: List<(Str, Str)> = [("↑↓", "choose"), ("enter", "print it"), ("n", "new")]
+  shown.append(
+    if catalog.is_own(app.place) { [("e", "change"), ("d", "delete")] } else { [("e", "copy")] }
+  )
+  shown + [("q", "quit")]
+}
+
+// A list that's too long scrolls, to keep the chosen house near its middle.
+fn draw_list(edit screen: Frame, app: App) {
+  count = app.catalog.size()
+  rows = min(count, list_rows)
+  above = (app.place - rows / 2).clamp(0, count - rows)
+  below = count - rows - above
+  if above > 0 { screen.put(5, list_top - 1, "↑ {above} more", paint.faint) }
+  for row in 0..rows { draw_house(edit screen, list_top + row, app, above + row) }
+  if below > 0 {
+    screen.put(5, list_top + rows, "↓ {below} more", paint.faint)
+  }
 }
 
 fn draw_house(edit screen: Frame, row: Int, app: App, place: Size) {
@@ -61,6 +86,14 @@ fn hint(app: App) -> Text {
     "Your own design, and you've printed it without a flaw."
   } else {
     "Your own design. Score 100 to show that it can be printed without a flaw."
+  }
+}
+
+fn reply_text(reply: Reply, name: Str) -> Text {
+  match reply {
+    :too_many_houses => "You may have {catalog.max_own_houses} houses of your own. Delete one to make room for another."
+    :not_your_own => "A built-in house can't be deleted."
+    :confirm_deletion => "Delete \"{name}\" and its score? Press y to delete it."
   }
 }
 

@@ -66,6 +66,7 @@ fn handle_events(edit app: App) {
 
   match app.stage {
     :choosing if app.editor is not none => return handle_editor(edit app)
+    :choosing if app.reply is some(:confirm_deletion) => return handle_deletion(edit app)
     :choosing => handle_menu(edit app)
     :waiting | :printing | :paused => handle_driving(edit app)
     :finished => handle_report(edit app)
@@ -97,6 +98,12 @@ fn handle_menu(edit app: App) {
   if ui.is_pressed(:enter) { app.start() }
   if is_letter_pressed('n') { app.draw_new() }
   if is_letter_pressed('e') { app.draw_chosen() }
+  if is_letter_pressed('d') { app.ask_to_delete() }
+}
+
+fn handle_deletion(edit app: App) {
+  is_yes = pressed_answer() else return
+  if is_yes { app.delete_chosen() } else { app.choose(0) }
 }
 
 fn handle_editor(edit app: App) {

@@ -1,9 +1,10 @@
 // A Session runs the view with no terminal.
 import random
 import extra/tui { Color }
+import ./catalog { Catalog }
 import ./concrete { Layer, Stack }
 import ./houses { BuiltIn }
-import ./plan { Spot, Tile }
+import ./plan { Plan, Spot, Tile }
 
 type Player { app: App = App.new(), session: ui.Session = ui.Session.new((80, 24)) }
 
@@ -258,6 +259,7 @@ test "any keys leave a screen that can be drawn" (house: u8, choices: [u8; 40]) 
     expect player.look().contains(match player.app.editor?.mode {
       some(:naming(_)) => "esc board"
       some(:asking(_)) => "y discard"
+      none if player.app.reply is some(:confirm_deletion) => "y delete"
       else => "q quit"
     })
   }
@@ -735,4 +737,94 @@ test "a copy is a new draft with no score, and the built-in house keeps its own"
   expect player.chosen() == "Mine draft"
   player.press(down)
   expect player.chosen() == "Garden shed ★★★ 100%"
+}
+
+// Each house is a row of four walls, and then a window for each house before it, up to ten.
+fn with_houses(names: [Text]) -> Player {
+  var houses = Catalog.new()
+  for i, name in names { houses.add(name, Plan("####" + "W".repeat(i % 11))) }
+  Player { app: App(houses) }
+}
+
+fn with_twenty_houses() -> Player {
+  with_houses(List.filled_by(20, i => "House number {101 + i}"))
+}
+
+// Lets the mix run out, which brings up the report.
+fn Player.print_to_the_end(edit self) {
+  @press("\r" + right)
+  @wait_unseen(2000)
+}
+
+test "d deletes one of your own houses after a y, and each score stays with its house" {
+  var player = with_houses(["A", "B", "C"])
+  player.press(up + up)
+  player.print_to_the_end()
+  player.press(escape)
+  player.press(up)
+  for answer in ["n", "d", "q", "r", "e", "\r", down, escape] {
+    player.press("d")
+    expect player.look().contains("Delete \"A\" and its score?")
+    player.press(answer)
+    expect player.chosen() == "A draft" and not player.look().contains("Delete")
+    expect not player.session.has_quit()
+  }
+
+  player.press("ydy")
+  expect player.chosen() == "B ☆☆☆ 15% draft"
+  player.press(down)
+  expect player.chosen() == "C draft"
+  player.press("dY")
+  expect player.chosen() == "B ☆☆☆ 15% draft"
+  player.press("dy")
+  expect player.chosen() == "Farmhouse" and player.app.catalog == Catalog.new()
+}
+
+test "d doesn't delete a built-in house, or its score" {
+  var player = with_houses(["A"])
+  player.press(down.repeat(each(0..5)))
+  player.print_to_the_end()
+  player.press(escape)
+  before = copy player.app.catalog
+  player.press("dy")
+  expect player.look().contains("can't be deleted") and player.app.catalog == before
+}
+
+test "the list scrolls to each of 20 houses, with its preview, and says how many are out of sight" {
+  var player = with_twenty_houses()
+  expect player.look().contains("↓ 18 more") and not player.look().contains("↑ ")
+  player.press(down.repeat(5))
+  for i in 0..20 {
+    expect player.chosen() == "House number {101 + i} draft"
+    expect player.look().lines()[12].ends_with(" ████████" + "══".repeat(i % 11))
+    if i == 19 {
+      expect player.look().contains("↑ 18 more") and player.look().count("more") == 2
+    }
+
+    player.press(down)
+  }
+
+  expect player.chosen() == "Garden shed"
+}
+
+test "the next house after each one is the one below it, and after the last is the shed" {
+  var player = with_twenty_houses()
+  (moves, next) = each((down.repeat(4), "House number 101 draft"), (up, "Garden shed"))
+  player.press(moves)
+  player.print_to_the_end()
+  player.press("\r")
+  expect player.chosen() == next
+}
+
+test "with 20 houses, a new one or a copy is refused before the board opens" {
+  var player = with_twenty_houses()
+  player.press(down + each("n", "e"))
+  expect player.look().contains("You may have 20 houses") and player.chosen() == "Studio"
+  player.press(up + up + "e")
+  player.save_as("Last")
+  expect player.chosen() == "Last draft" and not player.look().contains("You may have")
+  player.press("dyn")
+  player.sketch("####")
+  player.save_as("Newest")
+  expect player.chosen() == "Newest draft" and player.app.place == 24
 }
