@@ -1,5 +1,6 @@
 // The houses on the menu, and their best scores. A house is known by its place there: the built-in
 // ones come first, and then the player's own, oldest first.
+import json { Json }
 import ./design { Design }
 import ./houses { BuiltIn }
 import ./job { Job }
@@ -18,6 +19,8 @@ data OwnHouse { name: Name, plan: Design, best: Score? = none }
 
 pub type Catalog { built_in_scores: Map<BuiltIn, Score> = Map(), own: List<OwnHouse> = [] }
   claim @own.size <= 20
+
+pub Catalog is Json { is_saved = true }
 
 pub table BadName | message: Text {
   empty           | "A house needs a name."

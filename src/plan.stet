@@ -1,4 +1,5 @@
 // A floor plan: a grid of cells seen from above, with north at the top.
+import json { Json }
 
 // The height of a finished wall, in layers.
 pub const wall_layers = 6
@@ -38,6 +39,8 @@ pub type Plan {
   pub readonly depth: Depth,
   pub readonly tiles: List<Tile>,
 } where tiles.size == width * depth
+
+pub Plan is Json
 
 // Reads a drawing with a row of text for each row of cells. The drawings are part of the program,
 // so a bad one is a bug.
