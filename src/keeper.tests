@@ -1,0 +1,116 @@
+import system { FakeDisk, FakeEnv }
+import ./plan { Plan }
+
+const file = "/home/pat/.local/share/laps/houses"
+
+with Env = FakeEnv { vars: Map.of_pairs([("HOME", "/home/pat")]) },
+  Fs, Disk, FileInfo, FileControl = FakeDisk.new()
+
+fn catalog_of(names: [Str]) -> Catalog {
+  var houses = Catalog.new()
+  for name in names { houses.add(name, Plan("####")) }
+  houses
+}
+
+// Starts a game, saves these houses in it, and returns its warning.
+fn save_in_a_game(names: [Str]) -> Text {
+  (opened, _lock) = open()
+  var keeper = copy opened
+  keeper.save(catalog_of(names))
+  keeper.warning()
+}
+
+fn next_game() -> (Catalog, Text) {
+  (keeper, _lock) = open()
+  (keeper.latest, keeper.warning())
+}
+
+test "the first game starts with the built-in houses, and the next finds what it saved" {
+  expect next_game() == (Catalog.new(), "")
+  expect save_in_a_game(["Hut"]) == "" and Fs.files.keys() == [file]
+  expect next_game() == (catalog_of(["Hut"]), "")
+}
+
+test "a save that fails says so and leaves the last one, and the warning ends with a good save" {
+  _ = save_in_a_game(["Hut"])
+  (opened, _lock) = open()
+  var keeper = copy opened
+  Fs.free_bytes = 0
+  keeper.save(catalog_of(["Hut", "Barn"]))
+  expect keeper.has_failed() and keeper.warning() == "Saving failed: the disk is full."
+  expect next_game().0 == catalog_of(["Hut"])
+
+  Fs.free_bytes = 1_000_000
+  keeper.save(keeper.latest)
+  expect not keeper.has_failed() and keeper.warning() == ""
+  expect next_game().0 == catalog_of(["Hut", "Barn"])
+}
+
+test "a damaged save stays put until there's a new one, and then each is kept aside" {
+  for number, damaged in ["half of a sa", ""] {
+    Fs.write_file(file, damaged)
+    expect next_game()
+      == (Catalog.new(), "Couldn't read what was saved. It's damaged, and will be kept aside.")
+    expect Fs.files[file] == damaged.bytes
+    expect save_in_a_game(["Hut"])
+      == "Couldn't read what was saved. It's kept as houses.damaged-{number + 1}."
+    expect next_game() == (catalog_of(["Hut"]), "")
+  }
+
+  expect Fs.files["{file}.damaged-1"] == "half of a sa".bytes and Fs.files["{file}.damaged-2"] == []
+}
+
+test "a save that can't be read is left alone, for a later game" {
+  _ = save_in_a_game(["Hut"])
+  Fs.read.answer_next(:failed(each(FsError.denied, :other, :busy)))
+  expect save_in_a_game(["Barn"]).starts_with("Couldn't read what was saved. Nothing is saved: ")
+  expect next_game() == (catalog_of(["Hut"]), "")
+}
+
+test "a second game reads the save, but writes nothing, even after the first has ended" {
+  _ = save_in_a_game(["Hut"])
+  (_, first_lock) = open()
+  (opened, _lock) = open()
+  var second = copy opened
+  expect second.latest == catalog_of(["Hut"])
+  _ = take first_lock
+  second.save(catalog_of(["Barn"]))
+  expect second.warning() == "Nothing is saved: another game is running."
+  expect next_game() == (catalog_of(["Hut"]), "")
+}
+
+test "a second game doesn't move a damaged save, and both of its warnings fit on the screen" {
+  Fs.write_file(file, "junk")
+  (_, _first_lock) = open()
+  warning = save_in_a_game(["Hut"])
+  expect warning == "Couldn't read what was saved. Nothing is saved: another game is running."
+  expect warning.size < 79 and Fs.files.keys() == [file] and Fs.files[file] == "junk".bytes
+}
+
+test "with no home folder, it says that nothing is saved" {
+  Env.vars.clear()
+  expect save_in_a_game(["Hut"]) == "Nothing is saved: HOME isn't set." and Fs.files.is_empty()
+}
+
+test "wherever the power fails in a save, the old houses or the new ones are there" {
+  _ = save_in_a_game(["Hut"])
+  Disk.power_loss_after = each(0..10)
+  is_saved = save_in_a_game(["Hut", "Barn"]) == ""
+  Disk.restart(each(0..10))
+  expect next_game() == (catalog_of(["Hut", "Barn"]), "")
+    or (not is_saved and next_game() == (catalog_of(["Hut"]), ""))
+}
+
+test "whichever step of a save fails, the damaged bytes are kept, and trying again works" {
+  Fs.write_file(file, "junk")
+  (opened, _lock) = open()
+  var keeper = copy opened
+  Fs.failing_changes = [each(0..12)]
+  for _ in 0..2 {
+    keeper.save(catalog_of(["Hut"]))
+    expect Fs.files.values().any(saved => saved == "junk".bytes)
+    if not keeper.has_failed() { break }
+  }
+
+  expect not keeper.has_failed() and next_game().0 == catalog_of(["Hut"])
+}
