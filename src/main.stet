@@ -7,6 +7,7 @@ import screen_io { ScreenIo }
 import terminal
 import extra/term_ui as ui
 import ./app { App }
+import ./keeper { Keeper }
 import ./view
 
 // Print the House in Laps: steer a concrete nozzle around a floor plan.
@@ -15,12 +16,23 @@ data Options is cli.Cli {}
 // How long the program has to finish after a signal such as SIGTERM.
 const time_to_stop = 5s
 
+const retry_interval = 1s
+
+type Game { app: App, keeper: Keeper }
+
+// This runs after each event and before its result is painted, so what the player sees is saved.
+fn autosave(edit game: Game) {
+  is_retry_due = game.keeper.has_failed() and ui.every("retry", retry_interval)
+  if is_retry_due or game.app.catalog != game.keeper.latest { game.keeper.save(game.app.catalog) }
+}
+
 // Takes over the terminal, runs the view until it ends, and then puts the terminal back.
-fn run_on_screen(edit app: App) -> ui.Ending {
+fn run_on_screen(edit game: Game) -> ui.Ending {
   (ending, received) = terminal.full_screen(time_to_stop, screen => with ScreenIo = screen.io() {
     options = ui.Options { uses_mouse: false }
-    ui.run(edit app, options, (edit draft, edit provider) => with ui.View = edit provider {
-      view.show(edit draft)
+    ui.run(edit game, options, (edit draft, edit provider) => with ui.View = edit provider {
+      view.show(edit draft.app, draft.keeper.warning())
+      autosave(edit draft)
     })
   })
 
@@ -29,12 +41,16 @@ fn run_on_screen(edit app: App) -> ui.Ending {
   ending
 }
 
-fn main() -> u8 {
+pub fn main() -> u8 {
   _ = cli.read<Options>("laps") catch e { return cli.report(e) }
-  var app = App.new()
-  ending = run_on_screen(edit app) catch e {
+  (opened, _lock) = keeper.open()
+  var game = Game { app: App(opened.latest), keeper: opened }
+  ending = run_on_screen(edit game) catch e {
     return io.report(1, "laps: can't use the terminal: {e}")
   }
+
+  if game.keeper.has_failed() { game.keeper.save(game.app.catalog) }
+  if game.keeper.has_failed() { io.print_error("laps: {game.keeper.warning()}") }
 
   match ending {
     :quit => 0

@@ -16,7 +16,8 @@ import ./report_screen
 const tick_time = 1s / ticks_per_second
 
 // This runs again after every key or timer, so the state changes only inside a handler.
-pub fn show(edit app: App) {
+// A warning about saving is shown on every screen.
+pub fn show(edit app: App, warning: Str = "") {
   // The game stands still while the window is too small to show it.
   ui.with_size((columns, rows) => {
     if columns < screen_columns or rows < screen_rows {
@@ -25,7 +26,7 @@ pub fn show(edit app: App) {
       handle_events(edit app)
       left = (columns - screen_columns) / 2
       top = (rows - screen_rows) / 2
-      ui.canvas((edit frame) => frame.put_frame(left, top, draw(app)))
+      ui.canvas((edit frame) => frame.put_frame(left, top, draw(app, warning)))
     }
   })
 }
@@ -41,7 +42,7 @@ fn show_too_small(edit app: App) {
   }
 }
 
-fn draw(app: App) -> Frame {
+fn draw(app: App, warning: Str) -> Frame {
   var screen = paint.blank_screen()
   match app.stage {
     :choosing if app.editor is some(editor) => board_screen.draw(edit screen, editor)
@@ -50,6 +51,9 @@ fn draw(app: App) -> Frame {
     :finished => report_screen.draw(edit screen, app)
   }
 
+  // The menu leaves its top row free, and the other screens the row above their message.
+  row = if app.stage is :choosing and app.editor is none { 0 } else { 20 }
+  screen.put(1, row, warning, paint.ink(paint.rust))
   screen
 }
 

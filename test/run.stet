@@ -22,6 +22,8 @@ fn main() {
     output: :terminal,
     rows: 24,
     columns: 80,
+    // The game saves under HOME, and the script runs in an empty folder.
+    settings: [exec.EnvVar { name: "HOME", value: "." }],
     input_permit: exec.any_input(),
   }
 

@@ -1,0 +1,177 @@
+// These tests run whole games on a simulated machine, which keeps its disk between them.
+import extra/tui
+import server/scenarios { HostProcess, becomes_true, start_command, wait }
+import ./main
+
+const home = ["HOME=/home/pat"]
+const save_file = "/home/pat/.local/share/laps/houses"
+
+fn screen(game: HostProcess) -> Text {
+  var pane = tui.Pane.new(80, 24, 0)
+  _ = pane.push(game.terminal_output().bytes)
+  pane.frame(0).text()
+}
+
+// Types the keys, and waits for the screen to show the text.
+fn press(game: HostProcess, keys: Str, expected: Str) {
+  game.type_text(keys)
+  _ = becomes_true(2s, () => screen(game).contains(expected))
+  expect screen(game).contains(expected)
+}
+
+fn start_game() -> HostProcess {
+  game = start_command("", has_terminal: true)
+  press(game, "", "► Garden shed")
+  game
+}
+
+// Draws a row of four walls, and saves it.
+fn add_house(game: HostProcess, name: Str) { press(game, "n lll\r{name}\r", "► {name}") }
+
+// Runs along the first wall of the chosen house at full speed, until the mix runs out.
+fn print_to_the_end(game: HostProcess, time: Duration) {
+  game.type_text("\rccl")
+  wait(time)
+  press(game, "", "The mix ran out")
+}
+
+fn kill(game: HostProcess) {
+  game.signal(:kill)
+  _ = game.wait_for_exit(1s)
+}
+
+fn quit(game: HostProcess) {
+  game.type_text("q")
+  expect game.wait_for_exit(2s) == 0
+}
+
+test "an approval is saved by the time that its report shows" with scenarios {
+  set_time_limit(120s)
+  scenarios.run(main.main, autostart: false, settings: home, () => {
+    game = start_game()
+    press(game, "nllj llllllllljjjjjjhhhhhhhhhkkkkkk\rSquare\r\rz", "0 of 180 L")
+
+    // Each turn is pressed halfway along the wall before it.
+    game.type_text("l")
+    wait(4 * 350ms)
+    for _ in 0..6 {
+      for key in ["j", "h", "k", "l"] {
+        game.type_text(key)
+        wait(if key == "j" or key == "k" { 8 * 350ms } else { 7 * 350ms })
+        if screen(game).contains("Flawless") { break }
+      }
+    }
+
+    expect screen(game).contains("The walls are up. Flawless.")
+    if each(true, false) { kill(game) } else { scenarios.power_loss() }
+    expect screen(start_game()).contains("Square           ★★★ 100% approved")
+  })
+}
+
+test "each score is still with its own house after a deletion and a restart" with scenarios {
+  set_time_limit(120s)
+  scenarios.run(main.main, autostart: false, settings: home, () => {
+    game = start_game()
+    for name in ["A", "B", "C"] { add_house(game, name) }
+    game.type_text("k")
+    print_to_the_end(game, 5s)
+    press(game, "\x1b", "► B")
+    press(game, "kd", `Delete "A"`)
+    press(game, "y", "► B")
+    kill(game)
+
+    rows = screen(start_game()).lines()
+    expect rows[18].starts_with("     B                ☆☆☆ 12%  draft")
+    expect rows[19].starts_with("     C                         draft") and rows[20] == ""
+  })
+}
+
+test "a save that's cut in half is reported and kept, and new scores are saved" with scenarios {
+  set_time_limit(120s)
+  scenarios.run(main.main, autostart: false, settings: home, () => {
+    first = start_game()
+    add_house(first, "Hut")
+    quit(first)
+    saved = scenarios.read_file_bytes(save_file) else panic("nothing was saved")
+    half = saved[..saved.size / 2]
+    scenarios.write_file(save_file, half)
+
+    game = start_game()
+    expect screen(game).contains("Couldn't read what was saved")
+    expect screen(game).contains("Farmhouse") and not screen(game).contains("Hut")
+    print_to_the_end(game, 30s)
+    quit(game)
+    expect scenarios.read_file_bytes("{save_file}.damaged-1") == half
+
+    menu = screen(start_game())
+    expect menu.contains("Garden shed      ☆☆☆ 5%") and not menu.contains("Couldn't")
+  })
+}
+
+test "a second game plays, saves nothing, and says so on every screen" with scenarios {
+  set_time_limit(120s)
+  scenarios.run(main.main, autostart: false, settings: home, () => {
+    warning = "Nothing is saved: another game is running."
+    first = start_game()
+    second = start_game()
+    first.type_text("n lll\rFirst\r")
+    for (keys, title) in [("n lll", "Drawing board"), ("\rSecond\r", "► Second"), ("\r", "Tick")] {
+      press(second, keys, title)
+      expect screen(second).contains(warning)
+    }
+
+    expect screen(first).contains("► First") and not screen(first).contains(warning)
+    quit(first)
+    print_to_the_end(second, 5s)
+    expect screen(second).contains(warning)
+    quit(second)
+
+    menu = screen(start_game())
+    expect menu.contains("First") and not menu.contains("Second") and not menu.contains(warning)
+  })
+}
+
+fn set_free_bytes(count: Int) {
+  scenarios.main_host().edit_disk(disk => disk.free_bytes = count)
+}
+
+test "if saving fails, the screen says so, play goes on, and it's tried again" with scenarios {
+  set_time_limit(120s)
+  scenarios.run(main.main, autostart: false, settings: home, () => {
+    game = start_game()
+    set_free_bytes(0)
+    add_house(game, "Hut")
+    expect screen(game).contains("Saving failed: the disk is full.")
+    print_to_the_end(game, 5s)
+
+    set_free_bytes(1_000_000)
+    if each(true, false) {
+      quit(game)
+    } else {
+      wait(1.1s)
+      expect not screen(game).contains("Saving failed")
+      kill(game)
+    }
+
+    expect screen(start_game()).contains("Hut              ☆☆☆ 12%  draft")
+  })
+}
+
+test "whatever fails as a house is saved, the earlier ones are there next time" with scenarios {
+  set_time_limit(120s)
+  scenarios.run(main.main, autostart: false, settings: home, () => {
+    game = start_game()
+    add_house(game, "Hut")
+    press(game, "n lll\rBarn", "Name: Barn")
+    simulate(() => {
+      game.type_text("\r")
+      wait(500ms)
+    })
+
+    seemed_saved = screen(game).contains("► Barn") and not screen(game).contains("Saving failed")
+    kill(game)
+    menu = screen(start_game())
+    expect menu.contains("Hut") and not menu.contains("Couldn't")
+    expect menu.contains("Barn") or not seemed_saved
+  })
+}
