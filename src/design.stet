@@ -36,13 +36,15 @@ fn fault(plan: Plan) -> Fault? {
 // Spreads along the track from its first cell, to see whether that reaches all of it.
 fn is_one_piece(plan: Plan) -> Bool {
   track = plan.track()
-  var reached = Set<Spot>(), pending = copy track.first_items(1)
-  while pending.pop() is some(spot) {
-    if plan.is_track(spot) and not reached.has(spot) {
-      reached.add(spot)
-      for way in Direction.all { pending.push(spot.toward(way)) }
+  var reached = copy track.first_items(1)
+  for done in 0..track.size {
+    invariant every spot in reached { plan.is_track(spot) }
+
+    spot = reached.get(done) else return false
+    for way in Direction.all {
+      if plan.is_track(spot.toward(way)) { reached.push_unique(spot.toward(way)) }
     }
   }
 
-  reached.size == track.size
+  true
 }
