@@ -19,6 +19,14 @@ data OwnHouse { name: Name, plan: Design, best: Score? = none }
 
 pub type Catalog { built_in_scores: Map<BuiltIn, Score> = Map(), own: List<OwnHouse> = [] }
   claim @own.size <= 20
+  // Nothing but a finished job approves a plan.
+  claim every method except [record] {
+    every house in @own {
+      if house.best == 100 {
+        (old @own).any(was => was.best == 100 and was.plan == house.plan)
+      }
+    }
+  }
 
 pub Catalog is Json { is_saved = true }
 
@@ -68,6 +76,18 @@ pub spec fn Catalog.is_job_for(self, place: Size, job: Job) -> Bool {
 // Scores a finished job.
 pub fn Catalog.record(edit self, place: Size, job: Job) {
   proved require place < @size() and @is_job_for(place, job) and job.is_over()
+  claim @best(place) == max((old self).best(place) else 0, Report(job).score())
+  claim @is_approved(place) == ((old self).is_approved(place) or is_flawless(job))
+
+  // No other score changes, and no house does.
+  claim @own.size == old @own.size
+  claim every other in 0..@size() {
+    if other != place { @best(other) == (old self).best(other) }
+  }
+
+  claim every i in 0..@own.size {
+    @own[i].name == (old @own)[i].name and @own[i].plan == (old @own)[i].plan
+  }
 
   best = max(@best(place) else 0, Report(job).score())
   if built_in(place) is some(house) {
@@ -80,6 +100,13 @@ pub fn Catalog.record(edit self, place: Size, job: Job) {
 // Adds a house at the end. Fails with a BadName.
 pub fn Catalog.add(edit self, typed_name: Str, take plan: Design) {
   require not @is_full()
+  claim @built_in_scores == old @built_in_scores
+  claim succeeds == (old self).is_good_name(typed_name.trim(), none)
+  claim if fails {
+    @own == old @own
+  } else {
+    @own == old @own + [OwnHouse { name: typed_name.trim(), plan: old plan, best: none }]
+  }
 
   @own.push(OwnHouse { name: @free_name(typed_name, none), plan })
 }
@@ -87,6 +114,18 @@ pub fn Catalog.add(edit self, typed_name: Str, take plan: Design) {
 // Gives one of the player's houses this name and plan. Fails with a BadName.
 pub fn Catalog.change(edit self, place: Size, typed_name: Str, take plan: Design) {
   require is_own(place) and place < @size()
+  claim @built_in_scores == old @built_in_scores and @own.size == old @own.size
+  claim succeeds == (old self).is_good_name(typed_name.trim(), place)
+  claim every i in 0..@own.size {
+    if succeeds and i == place - 5 {
+      @own[i].name == typed_name.trim()
+        and @own[i].plan == old plan
+        and @own[i].best
+          == if @own[i].plan == (old @own)[i].plan { (old @own)[i].best } else { none }
+    } else {
+      @own[i] == (old @own)[i]
+    }
+  }
 
   name = @free_name(typed_name, place)
   edit house = @own[place - first_own]
@@ -95,12 +134,17 @@ pub fn Catalog.change(edit self, place: Size, typed_name: Str, take plan: Design
 
 pub fn Catalog.delete(edit self, place: Size) {
   require is_own(place) and place < @size()
+  claim @built_in_scores == old @built_in_scores
+  claim @own == (old @own)[..place - 5] + (old @own)[place - 4..]
 
   _ = @own.remove(place - first_own)
 }
 
 // Returns the name without its outer spaces. Only the house at `owner` may already have it.
 fn Catalog.free_name(self, typed: Str, owner: Size?) -> Name {
+  claim succeeds == @is_good_name(typed.trim(), owner)
+  claim if succeeds { result == typed.trim() }
+
   name = typed.trim()
   if name.is_empty() { fail BadName.empty }
   if name.size > max_name_size { fail BadName.too_long }
@@ -109,4 +153,10 @@ fn Catalog.free_name(self, typed: Str, owner: Size?) -> Name {
   }
 
   name
+}
+
+spec fn Catalog.is_good_name(self, name: Str, owner: Size?) -> Bool {
+  1 <= name.size <= 16 and every other in 0..@size() {
+    other == owner or not @name(other).equals_no_case_ascii(name)
+  }
 }
