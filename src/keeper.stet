@@ -23,6 +23,10 @@ pub type Keeper {
 
 // Loads what was saved. The caller has to hold the lock for as long as it uses the Keeper.
 pub fn open() -> (Keeper, io.Lock?) {
+  claim if result.0.access is :folder(_) {
+    result.1 is not none and result.0.found is not :unreadable
+  }
+
   folder = (settings.path("HOME/.local/share/laps") catch _ { none })
     else return (Keeper { access: :refused("HOME isn't set") }, none)
 
@@ -56,6 +60,17 @@ pub fn Keeper.has_failed(self) -> Bool { @failure is not none }
 
 // A failure is kept for `warning`, and leaves the last good save whole.
 pub fn Keeper.save(edit self, houses: Catalog) {
+  // A game that was refused the folder never touches it.
+  claim if old @access is :refused(_) { io.save never called and move_aside never called }
+  claim (@access is :refused(_)) == (old @access is :refused(_))
+
+  // A damaged file is out of the way before anything is written.
+  claim before io.save(_, _, _) { old @found is not :damaged or move_aside returned _ }
+
+  // It reports no failure only if it has written these houses.
+  claim if @access is :folder(_) and @failure is none { io.save returned _ }
+  claim before io.save(_, contents, _) { save_format.decode(contents) == houses }
+
   @latest = houses
   :folder(folder) = @access else return
   @failure = none

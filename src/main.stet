@@ -10,6 +10,9 @@ import ./app { App }
 import ./keeper { Keeper }
 import ./view
 
+// Nothing is written but the save, its folder and its lock.
+claim never uses files except [files.read, keeper.lock_folder, Keeper.save]
+
 // Print the House in Laps: steer a concrete nozzle around a floor plan.
 data Options is cli.Cli {}
 

@@ -7,6 +7,9 @@ import ./catalog { Catalog }
 const header_size = 9
 
 pub fn encode(houses: Catalog) -> List<u8> {
+  // Every house and every score reads back as it was written.
+  claim decode(result) == houses
+
   body = json.encode(houses)
   concat([header(body), body])
 }
