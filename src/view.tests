@@ -369,8 +369,8 @@ test "the gauge is about the cell that the nozzle will enter, even if a turn is 
 
 // Wanders along the walls until the job ends. It sometimes doubles back, so it leaves slumps as
 // well as seams.
-fn after_wandering(house: BuiltIn) -> Player {
-  var player = at_house(house), rng = random.new(1)
+fn after_wandering(take player: Player, seed: u8 = 1) -> Player {
+  var rng = random.new(seed)
   while player.app.stage is not :finished {
     here = player.app.job.nozzle
     ways = Direction.all.filter(way => player.app.job.plan.is_track(here.spot.toward(way)))
@@ -428,26 +428,33 @@ fn marked_cells(screen: Str, track: [Spot]) -> List<Spot> {
     .sorted_by(spot => spot.x * side.dy - spot.y * side.dx)
 }
 
-test "the arrow keys reach views that show every layer of every wall, inside or out" {
-  house = each(BuiltIn.all)
-  key = each(right, left)
-  var player = after_wandering(house), seen = Set<Spot>(), cut_layers = ""
-  site = copy player.app.job
-  first = player.look()
-  for _ in 0..20 {
-    screen = player.look()
+// Goes round the views with this key, checks each against the job, and returns the layers that the
+// cuts showed.
+fn Player.check_views(edit self, key: Str) -> Text {
+  var seen = Set<Spot>(), cut_layers = ""
+  site = copy @app.job
+  first = @look()
+  for _ in 0..30 {
+    screen = @look()
     cells = marked_cells(screen, site.plan.track())
     printed =
       cells.map(spot => printed_layers(site.stack(spot))).filter(text => not text.is_empty())
     expect drawn_layers(screen) == printed
     seen.extend(cells)
-    expect screen.contains("cut open") == (player.app.view_index >= 4)
+    expect screen.contains("cut open") == (@app.view_index >= 4)
     if screen.contains("cut open") { cut_layers.add(printed.join("")) }
-    player.press(key)
-    if player.look() == first { break }
+    @press(key)
+    if @look() == first { break }
   }
 
-  expect player.look() == first and seen == Set.of(site.plan.track())
+  expect @look() == first and seen == Set.of(site.plan.track())
+  cut_layers
+}
+
+test "the arrow keys reach views that show every layer of every wall, inside or out" {
+  house = each(BuiltIn.all)
+  var player = after_wandering(at_house(house))
+  cut_layers = player.check_views(each(right, left))
 
   // The shed alone has no inside wall. In the others, the cuts had both kinds of flaw to show.
   expect house is :shed or (cut_layers.contains("s") and cut_layers.contains("c"))
@@ -827,4 +834,82 @@ test "with 20 houses, a new one or a copy is refused before the board opens" {
   player.sketch("####")
   player.save_as("Newest")
   expect player.chosen() == "Newest draft" and player.app.place == 24
+}
+
+// Saves what's on the board under the longest name, prints it badly, and checks its side views.
+fn check_printing(take player: Player, seed: u8) {
+  player.save_as("Sixteen letters!")
+  player.press("\r")
+  expect player.app.job.plan.tile(player.app.job.nozzle.spot) is :wall
+  _ = player.check_plan()
+  var printed = after_wandering(player, seed)
+  _ = printed.check_views(right)
+}
+
+test "the narrowest, the fullest and the most hidden houses print, and show every layer" {
+  set_time_limit(120s)
+  drawing = each(
+    "####",
+    "#\n#\n#\n#",
+    "##\n##",
+    "#".repeat(14),
+    "#\n".repeat(9),
+    "DDDDDD\nD####D\nDDDDDD",
+    ".W.\nW#W\nW#W\nW#W\nW#W\n.W.",
+    "##############\n".repeat(9),
+    "##############\n" + "#.#.#.#.#.#.#.\n".repeat(8),
+  )
+
+  check_printing(at_the_board(drawing), 1)
+}
+
+test "whatever is drawn in one stroke prints, and shows every layer" (
+  strokes: [(Direction, u8); 12],
+  seed: u8,
+) {
+  set_time_limit(120s)
+  var player = at_the_board()
+  player.press("llllljjjj ")
+  for (way, choice) in strokes {
+    player.press(["1", "1", "2", "3"][choice % 4] + "{steering_keys(way).1}".repeat(1 + choice % 7))
+  }
+
+  // This makes sure of four walls.
+  player.press("1lhjk" + "hjlk" + "hklj")
+  check_printing(player, seed)
+}
+
+test "any keys on the menu and the board leave each score with the plan that earned it" (
+  choices: [u8; 60],
+) {
+  set_time_limit(120s)
+  keys = [
+    "n",
+    "e",
+    "d",
+    "y",
+    "u",
+    " ",
+    "1",
+    "3",
+    "4",
+    "lll",
+    "j",
+    "k",
+    "\r",
+    "\r",
+    escape,
+    backspace,
+  ]
+  var player = with_square()
+  player.print_laps(2)
+  approved = copy player.app.job.plan
+  player.press(escape)
+  for choice in choices {
+    player.press(keys[choice % keys.size])
+    houses = player.app.catalog
+    scored =
+      List.filled_by(houses.size(), place => place).filter(place => houses.best(place) is not none)
+    expect scored == [] or (scored == [5] and houses.plan(5) == approved)
+  }
 }

@@ -1,6 +1,6 @@
 // Types into the built program, PROGRAM, on a terminal of its own, and checks what it draws.
 //
-// Keep this to starting, a key or two and quitting. Test whole screens with a ui.Session.
+// Keep this to what only the built program shows. Test whole screens with a ui.Session.
 import exec
 import net
 import settings
@@ -15,7 +15,7 @@ fn wait_for(terminal: net.Conn, edit screen: tui.Pane, text: Str) {
   }
 }
 
-fn main() {
+fn start() -> exec.Child {
   program = settings.program("PROGRAM") else panic("PROGRAM isn't set")
   options = exec.Start {
     input: :terminal,
@@ -28,6 +28,11 @@ fn main() {
   }
 
   :started(child) = exec.start(program, options) else panic("it didn't start")
+  child
+}
+
+fn print_a_wall_and_quit() {
+  child = start()
   terminal = Exec.stream(child, :input) else panic("it has no terminal")
   var screen = tui.Pane.new(80, 24, 0)
   wait_for(terminal, edit screen, "► Garden shed")
@@ -43,4 +48,33 @@ fn main() {
   // Read to the end, since it can't end while the terminal's buffer is full.
   while tasks.limit_waits(10s, () => terminal.next()) is not none {}
   if not exec.wait_for_end(child) is :exited(0) { panic("it didn't end cleanly") }
+}
+
+// Makes the largest save that there can be, and then kills the game by dropping it.
+fn draw_twenty_full_boards() {
+  child = start()
+  terminal = Exec.stream(child, :input) else panic("it has no terminal")
+  var screen = tui.Pane.new(80, 24, 0)
+  wait_for(terminal, edit screen, "► Garden shed")
+  every_cell = ("l".repeat(13) + "j" + "h".repeat(13) + "j").repeat(5)
+  for number in 101..=120 {
+    terminal.add("n {every_cell}\rHouse number {number}\r".bytes)
+    wait_for(terminal, edit screen, "► House number {number}")
+  }
+}
+
+fn find_the_last_house() {
+  child = start()
+  terminal = Exec.stream(child, :input) else panic("it has no terminal")
+  var screen = tui.Pane.new(80, 24, 0)
+  wait_for(terminal, edit screen, "↓ 18 more")
+  terminal.add("k\r".bytes)
+  wait_for(terminal, edit screen, "0 of 756 L")
+  wait_for(terminal, edit screen, "House number 120")
+}
+
+fn main() {
+  print_a_wall_and_quit()
+  draw_twenty_full_boards()
+  find_the_last_house()
 }
