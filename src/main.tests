@@ -36,3 +36,9 @@ test "it says so if there's no terminal" {
   Terminal.attached = false
   expect main() == 1 and Log.lines.any(line => line.contains("can't use the terminal"))
 }
+
+test "Ctrl-C also quits from a name or a question" {
+  run_as_written()
+  Stdin.after(1s, each("n lll\r", "n q") + "\x03")
+  expect main() == 130
+}

@@ -196,12 +196,16 @@ fn pressed_direction() -> Direction? {
   none
 }
 
-// Takes any key but those with Ctrl or Alt, so that Ctrl-C still quits.
+// Leaves the other keys with Ctrl or Alt alone, so that Ctrl-C still quits.
 fn pressed_key() -> Key? {
   var pressed: Key? = none
   ui.on_event(event => {
-    :key(key, :plain) = event else return false
-    pressed = key
+    pressed = match event {
+      :key(key, :plain) => key
+      :key(:char('h'), :ctrl) => :backspace  // as some terminals send it
+      else => return false
+    }
+
     true
   })
 

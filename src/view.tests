@@ -732,6 +732,12 @@ test "in a name, every printable ASCII key is text, and no other key is" {
   expect player.board() == "@###" and player.look().contains("u undo")
 }
 
+test "Backspace erases, whichever byte the terminal sends for it" {
+  var player = at_the_board("####")
+  player.press("\rHuts" + each(backspace, "\x08"))
+  expect player.look().contains("Name: Hut_")
+}
+
 test "a copy is a new draft with no score, and the built-in house keeps its own" {
   var player = Player {}
   player.print_laps(2)
