@@ -49,12 +49,13 @@ None.
 - A pen that's down marks at once when it's lowered or changed. Marking a cell with what it already
   has isn't a change, so u passes over it. u leaves the cursor where it is.
 - The board has unsaved changes when it differs from how it opened, so an untouched copy has none.
-- Any key but y answers a question with no, and does nothing else. Ctrl-C quits without asking.
+- Any plain key but y answers a question with no, and does nothing else. Ctrl-C quits at once.
 - A name that's too long can be typed, and is refused at Enter. A copy is offered no name.
 - After a house is deleted, the menu chooses the next one, or the one before if it was the last.
 
 ### Keeping
-- A save that fails is tried again every second, and on quitting.
+- A save that fails is tried again every second, and on quitting. But a game that couldn't make or
+  lock the folder when it started saves nothing.
 - A damaged save is moved aside when there's first something new to save, and saving goes on. One
   that can't be read at all stays where it is, and that game saves nothing.
 - A second game shows what was saved when it started. It saves nothing even after the first quits.

@@ -3,12 +3,12 @@
 A terminal game. Steer the nozzle of a building printer around a floor plan, lapping slowly enough
 for the last layer to harden and quickly enough for the next to stick. When the mix runs out, or the
 walls are up, side views show the house with every slump and seam. There are five houses, from a
-shed with one loop to a farmhouse with four rooms.
+shed with one loop to a farmhouse with four rooms, and you can draw 20 more.
 
     stet build
     tmp/main
 
-It needs a terminal of at least 80 by 24. It saves nothing, so best scores last until you quit.
+It needs a terminal of at least 80 by 24.
 
 ## How to play
 
@@ -34,6 +34,36 @@ green when it's ready for more, and will be safe for at least 3 seconds.
   the nozzle is standing still. You get 15% more mix than the walls hold.
 
 The score is the share of the planned layers that were printed with no slump and no seam.
+
+## Drawing your own houses
+
+On the menu, n opens an empty board of 14 cells by 9. e opens one of your houses to change it, or a
+built-in one as a new copy, and d deletes one of yours.
+
+| Key | What it does on the board |
+|-|-|
+| arrows, or h j k l | Move the cursor. |
+| 1, 2, 3, 4 | Choose the pen: wall, window, door or floor. |
+| space | Lowers or lifts the pen. While it's down, it marks the cell under the cursor. |
+| u | Lifts the pen, and undoes the last changed cell. |
+| Enter | Checks the plan, asks for a name, and saves it. |
+| Esc, q | Back to the menu, and quit. With unsaved changes they ask first. |
+
+A house needs four wall cells, and all its walls, windows and doors must join side to side in one
+piece. Its name has 1 to 16 characters, and differs from every other, ignoring case. The nozzle
+starts on the first wall cell in reading order, which the board marks with `@@`.
+
+Your house is a **draft** until it scores 100, and then it's **approved**. Changing its plan clears
+its score. Renaming it, or moving it on the board, doesn't.
+
+## What's saved
+
+Your houses and all best scores are saved as they change, in **`~/.local/share/laps/houses`**. The
+file is a line with a CRC-32, and then JSON. The screen says so if saving fails, or if another game
+is running, in which case this one saves nothing.
+
+If the file is damaged, the game says so and starts with the built-in five. Before it saves anything
+new, it renames that file to `houses.damaged-1`, or the next free number, in the same folder.
 
 ## What's proved
 
@@ -74,16 +104,38 @@ The score is the share of the planned layers that were printed with no slump and
 - No cell stays soft for ever: it's ready from 10 to 12 seconds after its last layer, at the least.
 - In any plan, each cell of each wall is in some side view, with nothing in front of it. That the
   arrow keys reach those views, and that they draw each slump and seam, is only tested. The tests
-  read every layer of all five houses off the screen.
+  read every layer off the screen, for the five houses and for extreme and generated drawings.
 - A house scores 100 exactly when it's complete and has no slump or seam. The report counts no
   slumps, or no seams, exactly when there are none. Other counts and scores, the stars and the roof
   are only tested.
 - The end of a job raises that house's best score if it was beaten, and leaves the others alone.
   That the scores survive a retry or a visit to the menu is only tested.
 
-It's only tested that every house can be printed with no flaw and no waste, by a scripted lap for
-each. The menu, the messages and the rest of what's drawn have example tests. The shape of a plan's
-drawing is checked at run time, as are any indexes and sums that the compiler couldn't prove safe.
+**Your houses**
+- A job always prints the chosen house's present plan, from 15% more mix than its walls hold,
+  rounded down. The nozzle starts on the first wall cell in reading order.
+- A draft is approved exactly when such a job ends complete, with no slump or seam. Adding, changing
+  or deleting a house approves nothing. The word on the menu is only tested.
+- A new house has no score. A changed one keeps its score exactly when its plan is the same. Adding,
+  changing or deleting a house leaves the other houses and their scores alone. That the keys act on
+  the house that you chose is only tested.
+- A name is accepted exactly when it has 1 to 16 characters without its outer spaces, and no other
+  house has it, ignoring case. You never have more than 20 houses.
+- The cursor stays on the board, and a pen that's down marks its cell and no other. Undo, cropping
+  the site, and the check for four walls in one piece are only tested.
+
+**Keeping**
+- What's written reads back as the same houses and scores.
+- A game writes the file only if it was given the lock at its start, and never if it found the file
+  unreadable. If it found the file damaged, it moves that aside first.
+- It's only tested that each change is saved at once, that the lock keeps a second game out, that
+  damage is noticed, and that a save survives a kill, a power cut or a failing disk.
+
+It's only tested that every built-in house can be printed with no flaw and no waste, by a scripted
+lap for each, and that no drawing crashes the game. The menu, the messages and the rest of what's
+drawn have example tests. The shape of a plan's drawing is checked at run time, as are any indexes
+and sums that the compiler couldn't prove safe. The proofs about houses and scores assume that
+looking up a house and working out a score don't panic.
 
 ## The code
 
@@ -92,7 +144,13 @@ drawing is checked at run time, as are any indexes and sums that the compiler co
 | concrete, hose, nozzle | Hardening, clogging and steering |
 | job | One tick of the printer, and the count of concrete |
 | plan, houses | Floor plans. houses.tests has a flawless lap for each. |
+| board, design, editor | Drawing a house, checking it, and naming it |
+| catalog | The built-in houses, the player's own, and their best scores |
+| keeper, save_format | The save file. restarts.tests plays one game after another. |
 | elevation, report | Which side views to show, and the score |
 | app, view, main | The state of the interface, its keys, and the terminal |
-| menu_screen, job_screen, report_screen | The three screens |
+| menu_screen, board_screen, job_screen, report_screen | The four screens |
 | top_view, side_view, paint | The pictures and gauges on them |
+
+saved/ records the layout of the save file, so that a later version can't stop reading it. Run
+`stet accept` after changing a type that's saved.
