@@ -129,7 +129,8 @@ new, it renames that file to `houses.damaged-1`, or the next free number, in the
 - A game writes the file only if it was given the lock at its start, and never if it found the file
   unreadable. If it found the file damaged, it moves that aside first.
 - It's only tested that each change is saved at once, that the lock keeps a second game out, that
-  damage is noticed, and that a save survives a kill, a power cut or a failing disk.
+  a damaged or unreadable file is noticed, and that a save survives a kill, a power cut or a failing
+  disk.
 
 It's only tested that every built-in house can be printed with no flaw and no waste, by a scripted
 lap for each, and that no drawing crashes the game. The menu, the messages and the rest of what's
