@@ -61,6 +61,8 @@ fn draw_twenty_full_boards() {
     terminal.add("n {every_cell}\rHouse number {number}\r".bytes)
     wait_for(terminal, edit screen, "► House number {number}")
   }
+
+  _ = take child
 }
 
 fn find_the_last_house() {
@@ -71,6 +73,7 @@ fn find_the_last_house() {
   terminal.add("k\r".bytes)
   wait_for(terminal, edit screen, "0 of 756 L")
   wait_for(terminal, edit screen, "House number 120")
+  _ = take child
 }
 
 fn main() {
