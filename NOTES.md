@@ -1,13 +1,17 @@
 # Notes
 
 ## Open questions
-None.
+1. Should ordered mix be able to approve a house? "Order more mix" lets such a print be the best
+   score, but doesn't mention approval, so rule 8 stands. A flawless print that pumped more than the
+   house's usual mix scores 100, and the house stays a draft. One that ordered, but pumped no more
+   than the usual mix, approves it, since it would have gone just the same without the order.
 
 ## Rules that must always hold
 1. A layer has a weak seam exactly when I came back to that same cell too late, counted to the tick.
 2. A wall slumps when the weight above one of its layers exceeds that layer's strength, and at no
    other time.
 3. Every litre that I pump ends up as wall or as waste, and I can't pump more than I was given.
+   Wall, waste and the mix that's left always add up to the starting mix plus what I ordered.
 4. The hose clogs only if I pause the flow for too long, and then it always does. Opening the flow
    and shutting it again before anything is pumped doesn't end a pause.
 5. When the plan shows a cell as ready, printing on it does no damage, then or in the next
@@ -19,6 +23,8 @@ None.
    the mix that comes with it. Only prints of that house since its plan last changed count.
 9. However the game stops, what was saved is there next time. What's damaged or unreadable is never
    destroyed.
+10. An order adds exactly 20 litres. It doesn't touch the clock, the nozzle, the walls or the hose.
+11. A job in which I order nothing plays exactly as it would if there were no orders.
 
 ## Other rules
 ### Printing
@@ -44,6 +50,14 @@ None.
 - A house gets one star for a score of 60, two for 90 and three for 100, and a roof only if no layer
   is missing.
 
+### Ordering mix
+- Every job, a retry included, starts with the house's usual mix and three orders.
+- An order doesn't start the clock or end a pause, and can't bring back a job whose mix has run out.
+- The mix bar shows what's left as a share of the starting mix plus what's been ordered.
+- Why a fourth order was refused stays for 3 seconds of the job's clock. It has a row of its own, so
+  it hides no other message.
+- Ordering costs no score and no star.
+
 ### Drawing and the menu
 - A house opens at the top left of the board, wherever it was drawn.
 - A pen that's down marks at once when it's lowered or changed. Marking a cell with what it already
@@ -58,4 +72,5 @@ None.
   lock the folder when it started saves nothing.
 - A damaged save is moved aside when there's first something new to save, and saving goes on. One
   that can't be read at all stays where it is, and that game saves nothing.
+- In a save from before mix could be ordered, each house that scored 100 is approved.
 - A second game shows what was saved when it started. It saves nothing even after the first quits.
