@@ -15,15 +15,27 @@ const first_own = BuiltIn.all.size
 type Score = Int where 0 <= it <= 100
 type Name = Text where 1 <= it.size <= max_name_size
 
-data OwnHouse { name: Name, plan: Design, best: Score? = none }
+data OwnHouse { name: Name, plan: Design, best: Score? = none, is_approved: Bool = false }
+  where not is_approved or best == 100
+
+OwnHouse is Json {
+  version = 2
+  fn upgrade(take old: OwnHouseV1) -> OwnHouse {
+    OwnHouse { name: old.name, plan: old.plan, best: old.best, is_approved: old.best == 100 }
+  }
+}
+
+// A house as it was saved before mix could be ordered, when every score of 100 was an approval.
+data OwnHouseV1 { name: Name, plan: Design, best: Score? = none }
+OwnHouseV1 is Json
 
 pub type Catalog { built_in_scores: Map<BuiltIn, Score> = Map(), own: List<OwnHouse> = [] }
   claim @own.size <= 20
   // Nothing but a finished job approves a plan.
   claim every method except [record] {
     every house in @own {
-      if house.best == 100 {
-        (old @own).any(was => was.best == 100 and was.plan == house.plan)
+      if house.is_approved {
+        (old @own).any(was => was.is_approved and was.plan == house.plan)
       }
     }
   }
@@ -61,7 +73,9 @@ pub fn Catalog.best(self, place: Size) -> Score? {
 }
 
 // One of the player's houses is a draft until it's approved.
-pub fn Catalog.is_approved(self, place: Size) -> Bool { @best(place) == 100 }
+pub fn Catalog.is_approved(self, place: Size) -> Bool {
+  is_own(place) and @own[place - first_own].is_approved
+}
 
 pub fn Catalog.job(self, place: Size) -> Job {
   plan = @plan(place)
@@ -77,23 +91,29 @@ pub spec fn Catalog.is_job_for(self, place: Size, job: Job) -> Bool {
 pub fn Catalog.record(edit self, place: Size, job: Job) {
   proved require place < @size() and @is_job_for(place, job) and job.is_over()
   claim @best(place) == max((old self).best(place) else 0, Report(job).score())
-  claim @is_approved(place) == ((old self).is_approved(place) or is_flawless(job))
+  claim @is_approved(place)
+    == ((old self).is_approved(place) or (is_own(place) and is_flawless(job)))
 
-  // No other score changes, and no house does.
+  // No other score or approval changes, and no house does.
   claim @own.size == old @own.size
   claim every other in 0..@size() {
-    if other != place { @best(other) == (old self).best(other) }
+    if other != place {
+      @best(other) == (old self).best(other)
+        and @is_approved(other) == (old self).is_approved(other)
+    }
   }
 
   claim every i in 0..@own.size {
     @own[i].name == (old @own)[i].name and @own[i].plan == (old @own)[i].plan
   }
 
-  best = max(@best(place) else 0, Report(job).score())
+  score = Report(job).score()
+  best = max(@best(place) else 0, score)
   if built_in(place) is some(house) {
     @built_in_scores[house] = best
   } else {
-    @own[place - first_own].best = best
+    edit house = @own[place - first_own]
+    house = OwnHouse { ..house, best, is_approved: house.is_approved or score == 100 }
   }
 }
 
@@ -122,6 +142,8 @@ pub fn Catalog.change(edit self, place: Size, typed_name: Str, take plan: Design
         and @own[i].plan == old plan
         and @own[i].best
           == if @own[i].plan == (old @own)[i].plan { (old @own)[i].best } else { none }
+        and @own[i].is_approved
+          == ((old @own)[i].is_approved and @own[i].plan == (old @own)[i].plan)
     } else {
       @own[i] == (old @own)[i]
     }
@@ -129,7 +151,7 @@ pub fn Catalog.change(edit self, place: Size, typed_name: Str, take plan: Design
 
   name = @free_name(typed_name, place)
   edit house = @own[place - first_own]
-  house = OwnHouse { name, best: if plan == house.plan { house.best } else { none }, plan }
+  house = if plan == house.plan { OwnHouse { ..house, name } } else { OwnHouse { name, plan } }
 }
 
 pub fn Catalog.delete(edit self, place: Size) {
