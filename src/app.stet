@@ -130,7 +130,8 @@ pub fn App.tick(edit self) {
 
   // A draft is approved by a flawless print of its plan from its own mix, and by nothing else.
   claim @catalog.is_approved(@place)
-    == ((old @catalog).is_approved(@place) or (catalog.is_own(@place) and report.is_flawless(@job)))
+    == ((old @catalog).is_approved(@place)
+      or (catalog.is_own(@place) and catalog.earns_approval(@job)))
 
   if @job.tick() is some(mishap) { @notice = Notice { mishap, at: @job.now } }
   if @job.is_over() {

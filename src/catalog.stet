@@ -87,12 +87,17 @@ pub spec fn Catalog.is_job_for(self, place: Size, job: Job) -> Bool {
   job.plan == @plan(place) and job.batch == job.plan.volume() * 115 / 100
 }
 
-// Scores a finished job.
+// The print has no flaw, and took no more than the mix that comes with its plan.
+pub spec fn earns_approval(job: Job) -> Bool {
+  is_flawless(job) and job.wall() + job.waste <= job.plan.volume() * 115 / 100
+}
+
+// Scores a finished job. Ordered mix counts toward the score, but can't approve a house.
 pub fn Catalog.record(edit self, place: Size, job: Job) {
   proved require place < @size() and @is_job_for(place, job) and job.is_over()
   claim @best(place) == max((old self).best(place) else 0, Report(job).score())
   claim @is_approved(place)
-    == ((old self).is_approved(place) or (is_own(place) and is_flawless(job)))
+    == ((old self).is_approved(place) or (is_own(place) and earns_approval(job)))
 
   // No other score or approval changes, and no house does.
   claim @own.size == old @own.size
@@ -113,7 +118,8 @@ pub fn Catalog.record(edit self, place: Size, job: Job) {
     @built_in_scores[house] = best
   } else {
     edit house = @own[place - first_own]
-    house = OwnHouse { ..house, best, is_approved: house.is_approved or score == 100 }
+    is_approved = house.is_approved or (score == 100 and job.pumped() <= job.batch)
+    house = OwnHouse { ..house, best, is_approved }
   }
 }
 

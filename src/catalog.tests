@@ -14,9 +14,12 @@ fn with_blocks(names: [Str]) -> Catalog {
   houses
 }
 
-// Prints the block in laps with the flow shut for this many ticks before each cell.
-fn printed_block(rest: Int) -> Job {
+// Prints the block in laps with the flow shut for this many ticks before each cell. It first
+// places the orders, and stands still to waste some litres.
+fn printed_block(rest: Int, orders: Int = 0, waste: Int = 0) -> Job {
   var site = Job(block, block.batch())
+  for _ in 0..orders { _ = site.order_mix() }
+  while site.waste < waste { _ = site.tick() }
   while not site.is_over() {
     for way in [Direction.east, :south, :west, :north] {
       site.toggle_flow()
@@ -68,6 +71,26 @@ test "a house is a draft until it scores 100, and a worse try doesn't take that 
   houses.record(5, flawless)
   houses.record(5, slumped)
   expect houses.best(5) == 100 and houses.is_approved(5)
+}
+
+test "a flawless print approves a house only if it pumped no more than the usual mix" {
+  // The block has 24 litres of wall, and 3 to spare.
+  (waste, is_approved) = each((0, true), (3, true), (4, false), (23, false))
+  var houses = with_blocks(["Hut"])
+  houses.record(5, printed_block(45, orders: each(1, 3), waste: waste))
+  expect houses.best(5) == 100 and houses.is_approved(5) == is_approved
+}
+
+test "a draft that scored 100 on ordered mix can still be approved, and then stays so" {
+  topped_up = printed_block(45, orders: 1, waste: 4)
+  var houses = with_blocks(["Hut"])
+  houses.record(5, topped_up)
+  houses.record(5, slumped)
+  houses.change(5, "Barn", block)
+  expect houses.best(5) == 100 and not houses.is_approved(5)
+  houses.record(5, flawless)
+  houses.record(5, topped_up)
+  expect houses.is_approved(5)
 }
 
 test "a new name keeps the score, but a new plan clears it for good" {

@@ -7,6 +7,11 @@ import ./plan { Direction, Plan, Spot }
 // One litre makes one layer on one cell.
 pub type Litres = Size
 
+pub const order_litres = 20
+pub const max_orders = 3
+
+type Orders = Int where 0 <= it <= max_orders
+
 pub type Gear = Int where 1 <= it <= 5
 
 // The ticks that the nozzle takes to cross a cell. The pump keeps pace with it.
@@ -27,8 +32,9 @@ pub type Skip = off | armed | crossing
 pub type Job {
   pub readonly plan: Plan,
   pub readonly stacks: List<Stack>,  // one for each of the plan's tiles
-  pub readonly batch: Litres,
-  pub readonly mix: Litres,  // what's left of the batch
+  pub readonly batch: Litres,        // the mix that the job started with
+  pub readonly orders_left: Orders = max_orders,
+  pub readonly mix: Litres,  // what's left of the batch and the orders
   pub readonly waste: Litres = 0,
   pub readonly now: Ticks = 0,
   pub readonly nozzle: Nozzle,
@@ -43,7 +49,7 @@ pub type Job {
   claim @stacks.size == @plan.tiles.size and @plan.has(@nozzle.spot)
   claim every stack in @stacks { stack.is_before(@now) }
   // All concrete that's pumped is either wall or waste.
-  claim @batch - @mix == @stacks.sum(stack => stack.height()) + @waste
+  claim @batch + 20 * (3 - @orders_left) - @mix == @stacks.sum(stack => stack.height()) + @waste
   // Nothing is built above the plan, in a doorway or on the floor.
   claim every i in 0..@stacks.size { @stacks[i].height() <= @plan.tiles[i].layers }
   // The flow is shut while a skip is crossing.
@@ -58,10 +64,11 @@ pub type Job {
     :clear(count) => @stood_for <= 10 + count
     :clogged(_) => true
   }
-  // The controls don't touch the clock, the concrete or the plan, and don't move the nozzle.
-  claim every method except [tick, pump, waste_litre] {
+  // The other controls don't touch the clock, the concrete or the plan, and don't move the nozzle.
+  claim every method except [order_mix, tick, pump, waste_litre] {
     @now == old @now
       and @batch == old @batch
+      and @orders_left == old @orders_left
       and @stacks == old @stacks
       and @mix == old @mix
       and @hose == old @hose
@@ -74,7 +81,7 @@ pub type Job {
   }
 
 pub fn Job.new(take plan: Plan, batch: Litres) -> Job {
-  claim result.batch == batch and result.mix == batch
+  claim result.batch == batch and result.mix == batch and result.orders_left == 3
   claim result.plan == plan and result.now == 0 and result.wall() == 0 and result.hose == :clear(0)
   claim result.nozzle.spot == plan.start()
 
@@ -82,8 +89,18 @@ pub fn Job.new(take plan: Plan, batch: Litres) -> Job {
   Job { stacks: List.filled(plan.tiles.size, Stack.new()), plan, batch, mix: batch, nozzle }
 }
 
+pub fn Job.ordered(self) -> Litres { (max_orders - @orders_left) * order_litres }
+
+pub fn Job.given(self) -> Litres { @batch + @ordered() }
+
+pub fn Job.pumped(self) -> Litres {
+  claim result == @wall() + @waste
+
+  @given() - @mix
+}
+
 pub fn Job.wall(self) -> Litres {
-  claim result + @waste + @mix == @batch
+  claim result + @waste + @mix == @batch + @ordered()
 
   @stacks.sum(stack => stack.height())
 }
@@ -99,7 +116,7 @@ pub fn Job.is_complete(self) -> Bool {
 }
 
 pub fn Job.is_over(self) -> Bool {
-  claim result == (@wall() + @waste == @batch or @is_complete())
+  claim result == (@wall() + @waste == @batch + @ordered() or @is_complete())
 
   @mix == 0 or @is_complete()
 }
@@ -134,10 +151,30 @@ pub fn Job.shift_up(edit self) { @gear = Gear.of(@gear + 1) else @gear }
 
 pub fn Job.shift_down(edit self) { @gear = Gear.of(@gear - 1) else @gear }
 
+// Returns false if the order is refused.
+pub fn Job.order_mix(edit self) -> Bool {
+  claim result == (old @orders_left > 0 and not (old self).is_over())
+
+  // An order adds exactly 20 litres, and touches nothing else.
+  claim if result {
+    @mix == old @mix + 20 and @orders_left == old @orders_left - 1
+  } else {
+    @mix == old @mix and @orders_left == old @orders_left
+  }
+
+  claim identical(self, Job { ..old self, mix: @mix, orders_left: @orders_left })
+
+  if @orders_left == 0 or @is_over() { return false }
+  @orders_left -= 1
+  @mix += order_litres
+  true
+}
+
 // Runs the job for one tick, and returns what went wrong in it.
 pub fn Job.tick(edit self) -> Mishap? {
   claim if (old self).is_over() { identical(self, old self) } else { @now == old @now + 1 }
   claim @batch == old @batch and @plan == old @plan and old @mix - 1 <= @mix <= old @mix
+  claim @orders_left == old @orders_left
 
   // The nozzle moves only at a step, and then by at most one cell, to the one that was foretold.
   claim if is_step_due(old self) {

@@ -90,6 +90,39 @@ test "the job is over when the mix runs out" {
   expect job.is_over() and not job.is_complete() and job.now == 10
 }
 
+test "a job has three orders of 20 litres" {
+  var job = corridor()
+  for mix in [120, 140, 160] { expect job.order_mix() and job.mix == mix }
+  expect not job.order_mix() and (job.mix, job.ordered(), job.pumped()) == (160, 60, 0)
+}
+
+test "an order keeps a job going, unless the mix has already run out" {
+  (ticks, is_in_time, end) = each((9, true, 110), (10, false, 10))
+  var job = corridor(2)
+  _ = job.run(ticks)
+  expect job.order_mix() == is_in_time
+  _ = job.run(200)
+  expect job.is_over() and job.now == end and job.pumped() == job.given()
+}
+
+test "orders change nothing but the mix, and it all adds up" (moves: [(Direction, u8); 20]) {
+  var plain = corridor(1000), ordering = corridor(1000), ordered = 0
+  for (way, choice) in moves {
+    if choice % 5 == 0 and ordering.order_mix() { ordered += 20 }
+    plain.steer(way)
+    ordering.steer(way)
+    if choice % 3 == 0 {
+      plain.toggle_flow()
+      ordering.toggle_flow()
+    }
+
+    expect ordering.run(choice % 100) == plain.run(choice % 100)
+    expect (ordering.now, ordering.nozzle, ordering.stacks, ordering.hose, ordering.waste)
+      == (plain.now, plain.nozzle, plain.stacks, plain.hose, plain.waste)
+    expect ordering.wall() + ordering.waste + ordering.mix == 1000 + ordered
+  }
+}
+
 test "the hose clogs on the 60th tick that the flow is shut" {
   var job = corridor()
   job.toggle_flow()

@@ -30,7 +30,7 @@ pub fn draw(edit screen: Frame, app: App) {
 fn draw_gauges(edit screen: Frame, job: Job) {
   paint.reading(edit screen, 0, "Tick", "{job.now}")
   paint.reading(edit screen, 2, "Mix", "{job.mix} L")
-  paint.bar(edit screen, 3, job.mix, job.batch, paint.cement)
+  paint.bar(edit screen, 3, job.mix, job.given(), paint.cement)
   paint.reading(edit screen, 4, "Wall", "{job.wall()} of {job.plan.volume()} L")
   paint.reading(edit screen, 5, "Waste", "{job.waste} L")
 
