@@ -25,6 +25,7 @@ pub type App {
   pub readonly stage: Stage = :choosing,
   pub readonly view_index: Size = 0,  // which side view is showing
   notice: Notice? = none,
+  order_refused_at: Ticks? = none,
   pub readonly reply: Reply? = none,
   pub editor: Editor? = none,  // the drawing board, while it's open over the menu
 }
@@ -107,6 +108,10 @@ pub fn App.shift_up(edit self) { @job.shift_up() }
 
 pub fn App.shift_down(edit self) { @job.shift_down() }
 
+pub fn App.order_mix(edit self) {
+  if not @job.order_mix() { @order_refused_at = @job.now }
+}
+
 pub fn App.toggle_pause(edit self) {
   @stage = match @stage {
     :printing => :paused
@@ -144,6 +149,11 @@ pub fn App.tick(edit self) {
 pub fn App.recent_mishap(self) -> Mishap? {
   notice = try @notice
   if @job.now - notice.at < notice_ticks { notice.mishap } else { none }
+}
+
+// This too is true for a few seconds.
+pub fn App.was_order_refused(self) -> Bool {
+  @order_refused_at is some(at) and @job.now - at < notice_ticks
 }
 
 // Moves forward or back through the side views, which go round in a circle.

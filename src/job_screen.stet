@@ -3,7 +3,7 @@ import extra/tui { Color, Frame }
 import ./app { App }
 import ./concrete { bond_limit }
 import ./hose { Hose, clog_ticks }
-import ./job { Job, Mishap, Skip }
+import ./job { Job, Mishap, Skip, max_orders, order_litres }
 import ./paint { ink, panel_column }
 import ./top_view
 
@@ -11,6 +11,7 @@ pub fn draw(edit screen: Frame, app: App) {
   screen.put(1, 0, app.house_name(), paint.heading)
   top_view.draw(edit screen, app.job)
   draw_gauges(edit screen, app.job)
+  draw_orders(edit screen, app)
 
   (text, color) = message(app)
   screen.put(1, 21, text, ink(color))
@@ -39,6 +40,20 @@ fn draw_gauges(edit screen: Frame, job: Job) {
   paint.reading(edit screen, 10, "Flow", flow_text(job.is_open, job.skip))
   draw_hose(edit screen, job.hose)
   draw_cell_ahead(edit screen, job)
+}
+
+// The bottom row has no room for the key. A refusal has its own row, to hide no other message.
+fn draw_orders(edit screen: Frame, app: App) {
+  paint.reading(edit screen, 18, "Orders left", "{app.job.orders_left}")
+  _ = paint.swatch(edit screen, panel_column, 19, "m", paint.heading, "order {order_litres} L more")
+  if app.was_order_refused() {
+    screen.put(
+      1,
+      1,
+      "Refused: a job has only {max_orders} orders, and you've used them.",
+      ink(paint.rust),
+    )
+  }
 }
 
 table flow_text(is_open: Bool, skip: Skip) -> Str {

@@ -38,6 +38,7 @@ fn draw_findings(edit screen: Frame, findings: Report, job: Job) {
   paint.reading(edit screen, 6, "Wall", "{job.wall()} L")
   paint.reading(edit screen, 7, "Waste", "{job.waste} L")
   paint.reading(edit screen, 8, "Pumped", "{job.pumped()} L")
+  paint.reading(edit screen, 9, "Ordered", "{job.ordered()} L")
 }
 
 // A small plan that picks out the cells in the view.

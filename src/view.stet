@@ -58,7 +58,8 @@ fn draw(app: App, warning: Str) -> Frame {
 }
 
 fn handle_events(edit app: App) {
-  // An event clears the site, leaves the work as it is, or runs the clock for one tick.
+  // An event clears the site, leaves the work as it is but for an order, or runs the clock for one
+  // tick.
   claim is_cleared(app)
     or is_same_work(old app.job, app.job)
     or (app.stage is :printing | :finished
@@ -83,16 +84,20 @@ fn handle_events(edit app: App) {
 }
 
 spec fn is_cleared(app: App) -> Bool {
-  app.stage is :choosing | :waiting and app.job.now == 0 and app.job.mix == app.job.batch
+  app.stage is :choosing | :waiting
+    and app.job.now == 0
+    and app.job.mix == app.job.batch
+    and app.job.orders_left == 3
 }
 
-// The two differ only in how the controls are set.
+// The two differ only in how the controls are set, and by at most one order of 20 litres.
 spec fn is_same_work(before: Job, after: Job) -> Bool {
   after.now == before.now
     and after.plan == before.plan
     and after.stacks == before.stacks
     and after.batch == before.batch
-    and after.mix == before.mix
+    and 0 <= before.orders_left - after.orders_left <= 1
+    and after.mix == before.mix + 20 * (before.orders_left - after.orders_left)
     and after.hose == before.hose
     and after.nozzle.spot == before.nozzle.spot
 }
@@ -177,6 +182,7 @@ fn handle_driving(edit app: App) {
   if is_letter_pressed('x') { app.toggle_skip() }
   if is_letter_pressed('z') { app.shift_down() }
   if is_letter_pressed('c') { app.shift_up() }
+  if is_letter_pressed('m') { app.order_mix() }
   if is_letter_pressed('p') { app.toggle_pause() }
 }
 
