@@ -84,6 +84,8 @@ fn hint(app: App) -> Text {
   if catalog.built_in(app.place) is some(house) { return house.hint }
   if app.catalog.is_approved(app.place) {
     "Your own design, and you've printed it without a flaw."
+  } else if app.catalog.best(app.place) == 100 {
+    "That 100 took ordered mix. Score 100 from the usual mix to get it approved."
   } else {
     "Your own design. Score 100 to show that it can be printed without a flaw."
   }

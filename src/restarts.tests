@@ -45,26 +45,49 @@ fn quit(game: HostProcess) {
   expect game.wait_for_exit(2s) == 0
 }
 
+// Draws a ring of 10 cells by 7, and starts it at speed 2.
+fn start_square(game: HostProcess) {
+  press(game, "nllj llllllllljjjjjjhhhhhhhhhkkkkkk\rSquare\r\rz", "0 of 180 L")
+}
+
+fn lap_flawlessly(game: HostProcess) {
+  // Each turn is pressed halfway along the wall before it.
+  game.type_text("l")
+  wait(4 * 350ms)
+  for _ in 0..6 {
+    for key in ["j", "h", "k", "l"] {
+      game.type_text(key)
+      wait(if key == "j" or key == "k" { 8 * 350ms } else { 7 * 350ms })
+      if screen(game).contains("Flawless") { break }
+    }
+  }
+
+  expect screen(game).contains("The walls are up. Flawless.")
+}
+
 test "an approval is saved by the time that its report shows" with scenarios {
   set_time_limit(120s)
   scenarios.run(main.main, autostart: false, settings: home, () => {
     game = start_game()
-    press(game, "nllj llllllllljjjjjjhhhhhhhhhkkkkkk\rSquare\r\rz", "0 of 180 L")
-
-    // Each turn is pressed halfway along the wall before it.
-    game.type_text("l")
-    wait(4 * 350ms)
-    for _ in 0..6 {
-      for key in ["j", "h", "k", "l"] {
-        game.type_text(key)
-        wait(if key == "j" or key == "k" { 8 * 350ms } else { 7 * 350ms })
-        if screen(game).contains("Flawless") { break }
-      }
-    }
-
-    expect screen(game).contains("The walls are up. Flawless.")
+    start_square(game)
+    lap_flawlessly(game)
     if each(true, false) { kill(game) } else { scenarios.power_loss() }
     expect screen(start_game()).contains("Square           ★★★ 100% approved")
+  })
+}
+
+test "a draft that scored 100 on ordered mix is still a draft after a restart" with scenarios {
+  set_time_limit(120s)
+  scenarios.run(main.main, autostart: false, settings: home, () => {
+    game = start_game()
+    start_square(game)
+
+    // Standing still wastes 30 litres, and the square has 27 to spare.
+    game.type_text("mk")
+    wait(30 * 350ms)
+    lap_flawlessly(game)
+    kill(game)
+    expect screen(start_game()).contains("Square           ★★★ 100% draft")
   })
 }
 

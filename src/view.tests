@@ -608,6 +608,10 @@ fn Player.chosen(edit self) -> Text {
 // Prints the chosen house, which is 10 cells by 7, in six clockwise laps at speed 2 or 3.
 fn Player.print_laps(edit self, speed: Int) {
   @press(if speed == 2 { "\rz" } else { "\r" })
+  @drive_laps(speed)
+}
+
+fn Player.drive_laps(edit self, speed: Int) {
   for _ in 0..6 {
     for (key, cells) in [(right, 9), (down, 6), (left, 9), (up, 6)] {
       @press(key)
@@ -1058,6 +1062,24 @@ test "an order finishes the square, and doesn't change the mix that comes with i
   player.press(escape)
   player.press("e")
   expect player.reads("Mix", "207 L")
+}
+
+test "a 100 that took ordered mix is the square's best, but the menu says why it's still a draft" {
+  // The square has 27 litres to spare.
+  (waste, status) = each((27, "approved"), (28, "draft"))
+  var player = with_square()
+  player.press("\rzm" + up)
+  player.wait_unseen(7 * waste)
+  player.drive_laps(2)
+  expect player.look().contains("Flawless") and player.reports(180, waste, 180 + waste, 20)
+  player.press(escape)
+  expect player.chosen() == "Square ★★★ 100% {status}"
+  expect player.look().contains("Score 100 from the usual mix to get it approved.")
+    == (status == "draft")
+
+  player.print_laps(2)
+  player.press(escape)
+  expect player.chosen() == "Square ★★★ 100% approved"
 }
 
 test "m does nothing on the menu or the board, and is a letter in a name" {
