@@ -48,7 +48,12 @@ pub fn App.choose(edit self, step: Int) {
   self = clear_site(@catalog, (@place + step).floor_mod(@catalog.size()), :choosing)
 }
 
-pub fn App.start(edit self) { self = clear_site(@catalog, @place, :waiting) }
+pub fn App.start(edit self) {
+  // Nothing that was ordered carries over.
+  claim @job.mix == @job.batch and @job.orders_left == 3
+
+  self = clear_site(@catalog, @place, :waiting)
+}
 
 pub fn App.draw_new(edit self) { @open(Editor { board: Board.empty() }) }
 
@@ -109,6 +114,9 @@ pub fn App.shift_up(edit self) { @job.shift_up() }
 pub fn App.shift_down(edit self) { @job.shift_down() }
 
 pub fn App.order_mix(edit self) {
+  // An order doesn't start the clock or end a pause.
+  claim @stage == old @stage
+
   if not @job.order_mix() { @order_refused_at = @job.now }
 }
 

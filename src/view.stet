@@ -69,6 +69,11 @@ fn handle_events(edit app: App) {
   // It's the timer that runs the clock, and never a key.
   claim if app.job.now > old app.job.now { ui.every returned true }
 
+  // Only the job screen takes orders, and never the menu, the board or the report.
+  claim if app.job.orders_left < old app.job.orders_left {
+    old app.stage is :waiting | :printing | :paused
+  }
+
   match app.stage {
     :choosing if app.editor is not none => return handle_editor(edit app)
     :choosing if app.reply is some(:confirm_deletion) => return handle_deletion(edit app)
@@ -176,6 +181,9 @@ fn handle_report(edit app: App) {
 
 fn handle_driving(edit app: App) {
   claim is_same_work(old app.job, app.job)
+
+  // Nothing is ordered unless m is pressed.
+  claim if app.job.mix != old app.job.mix { is_letter_pressed('m') returned true }
 
   if pressed_direction() is some(way) { app.steer(way) }
   if ui.is_pressed(:char(' ')) { app.toggle_flow() }
