@@ -73,6 +73,11 @@ fn find_the_last_house() {
   terminal.add("k\r".bytes)
   wait_for(terminal, edit screen, "0 of 756 L")
   wait_for(terminal, edit screen, "House number 120")
+
+  // This is the most mix that a job can have.
+  terminal.add("mmmm".bytes)
+  wait_for(terminal, edit screen, "Refused")
+  wait_for(terminal, edit screen, "929 L")
   _ = take child
 }
 
