@@ -18,6 +18,7 @@ It needs a terminal of at least 80 by 24.
 | space | Opens or shuts the flow. With it shut, you can leave the walls and cross the floor. |
 | x | Skips the next door, window or junction: the flow is shut over it, and open after it. |
 | z, c | Slower and faster: 11, 7, 5, 4 or 3 ticks for each cell. |
+| m | Orders 20 more litres of mix, which come at once. A job has three orders. |
 | p, r, Esc, q | Pause, retry, back to the menu, and quit. |
 
 There are 20 ticks in a second. Walls are six layers high, a window's sill is two, and a door has
@@ -31,7 +32,8 @@ green when it's ready for more, and will be safe for at least 3 seconds.
   ticks, it clogs if the flow is shut. A purge then holds the nozzle for 40 ticks, and wastes
   10 litres.
 - **Waste.** An open nozzle pumps a litre at each step. That's waste if the cell needs none, or if
-  the nozzle is standing still. You get 15% more mix than the walls hold.
+  the nozzle is standing still. You get 15% more mix than the walls hold. The job ends the moment
+  that the mix runs out, so order more in time.
 
 The score is the share of the planned layers that were printed with no slump and no seam.
 
@@ -53,14 +55,16 @@ A house needs four wall cells, and all its walls, windows and doors must join si
 piece. Its name has 1 to 16 characters, and differs from every other, ignoring case. The nozzle
 starts on the first wall cell in reading order, which the board marks with `@@`.
 
-Your house is a **draft** until it scores 100, and then it's **approved**. Changing its plan clears
-its score. Renaming it, or moving it on the board, doesn't.
+Your house is a **draft** until it scores 100 from the mix that comes with it, and then it's
+**approved**. A print that pumps more than that, by ordering, can be its best score but can't
+approve it. Changing its plan clears its score and its approval. Renaming it, or moving it on the
+board, doesn't.
 
 ## What's saved
 
-Your houses and all best scores are saved as they change, in **`~/.local/share/laps/houses`**. The
-file is a line with a CRC-32, and then JSON. The screen says so if saving fails, or if another game
-is running, in which case this one saves nothing.
+Your houses, their approvals and all best scores are saved as they change, in
+**`~/.local/share/laps/houses`**. The file is a line with a CRC-32, and then JSON. The screen says
+so if saving fails, or if another game is running, in which case this one saves nothing.
 
 If the file is damaged, the game says so and starts with the built-in five. Before it saves anything
 new, it renames that file to `houses.damaged-1`, or the next free number, in the same folder.
@@ -76,7 +80,13 @@ new, it renames that file to `houses.damaged-1`, or the next free number, in the
 - A wall of up to six layers has no flaw if each came 8 to 15 seconds after the one below.
 
 **The mix and the hose**
-- The mix that has left the batch always equals the wall plus the waste.
+- The wall, the waste and the mix that's left always add up to the starting mix plus what you
+  ordered.
+- An order is taken exactly when the job isn't over and has one of its three left. It adds exactly
+  20 litres and changes nothing else in the job. It doesn't start the clock or end a pause.
+- A retry starts with the house's usual mix and three orders. Orders are taken only on the job
+  screen, where no driving key but m changes the mix. That m places an order is only tested, and so
+  is showing the orders, a refusal and the mix bar.
 - An open nozzle pumps a litre at each step, and that's waste unless it has entered a cell that
   needs a layer. A shut one pumps nothing outside a purge.
 - The hose clogs exactly when the flow is shut and it has been stiffening for 60 ticks. The purge
@@ -92,9 +102,9 @@ new, it renames that file to `houses.damaged-1`, or the next free number, in the
   one cell, and stays on the site. Once it's on a wall, it can't leave the walls with the flow open.
 - It takes a turn onto a wall at the next step, and with no turn waiting it follows its wall. Turns
   that have to wait, and driving across the floor, are only tested.
-- The driving keys don't move the nozzle, or change the clock, the plan, the walls, the mix or the
-  hose. Only the timer moves the clock on, by one tick at a time. What each key does is only tested,
-  and so is when the timer runs.
+- The driving keys don't move the nozzle, or change the clock, the plan, the walls or the hose. Only
+  the timer moves the clock on, by one tick at a time. What each key does is only tested, and so is
+  when the timer runs.
 
 **What the player sees**
 - A begun and unfinished cell is given green, or a blank top row without color, exactly when a layer
@@ -112,20 +122,22 @@ new, it renames that file to `houses.damaged-1`, or the next free number, in the
   That the scores survive a retry or a visit to the menu is only tested.
 
 **Your houses**
-- A job always prints the chosen house's present plan, from 15% more mix than its walls hold,
-  rounded down. The nozzle starts on the first wall cell in reading order.
-- A draft is approved exactly when such a job ends complete, with no slump or seam. Adding, changing
-  or deleting a house approves nothing. The word on the menu is only tested.
-- A new house has no score. A changed one keeps its score exactly when its plan is the same. Adding,
-  changing or deleting a house leaves the other houses and their scores alone. That the keys act on
-  the house that you chose is only tested.
+- A job always prints the chosen house's present plan, and starts with 15% more mix than its walls
+  hold, rounded down. The nozzle starts on the first wall cell in reading order.
+- A draft is approved exactly when such a job ends complete, with no slump or seam, and has pumped
+  no more than it started with. Adding, changing or deleting a house approves nothing. The word on
+  the menu is only tested.
+- A new house has no score. A changed one keeps its score and its approval exactly when its plan is
+  the same. Adding, changing or deleting a house leaves the other houses and their scores alone.
+  That the keys act on the house that you chose is only tested.
 - A name is accepted exactly when it has 1 to 16 characters without its outer spaces, and no other
   house has it, ignoring case. You never have more than 20 houses.
 - The cursor stays on the board, and a pen that's down marks its cell and no other. Undo, cropping
   the site, and the check for four walls in one piece are only tested.
 
 **Keeping**
-- What's written reads back as the same houses and scores.
+- What's written reads back as the same houses, scores and approvals. That a save from before mix
+  could be ordered keeps its approvals is only tested.
 - A game writes the file only if it was given the lock at its start, and never if it found the file
   unreadable. If it found the file damaged, it moves that aside first.
 - It's only tested that each change is saved at once, that the lock keeps a second game out, that
@@ -143,7 +155,7 @@ looking up a house and working out a score don't panic.
 | In src/ | What it has |
 |-|-|
 | concrete, hose, nozzle | Hardening, clogging and steering |
-| job | One tick of the printer, and the count of concrete |
+| job | One tick of the printer, ordering mix, and the count of concrete |
 | plan, houses | Floor plans. houses.tests has a flawless lap for each. |
 | board, design, editor | Drawing a house, checking it, and naming it |
 | catalog | The built-in houses, the player's own, and their best scores |
