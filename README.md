@@ -71,10 +71,14 @@ new, it renames that file to `houses.damaged-1`, or the next free number, in the
 
 ## What's proved
 
+The proofs are about the game's rules. That each key does what the tables above say, and that the
+screen shows the result, is only tested. A second here means 20 ticks, and it's only tested that the
+clock keeps that pace and stops for a pause.
+
 **Walls**
 - An open nozzle that enters an unfinished cell adds one layer, stamped with that tick. Nothing else
   changes a wall, no two cells share one, and no wall grows past its planned height.
-- A layer has a seam exactly when it's more than 300 ticks younger than the one below it.
+- A layer has a seam exactly when it comes more than 300 ticks after the one below it.
 - A layer slumps exactly when a new one takes the weight above it past its strength. Concrete never
   gets weaker with age.
 - A wall of up to six layers has no flaw if each came 8 to 15 seconds after the one below.
@@ -82,11 +86,10 @@ new, it renames that file to `houses.damaged-1`, or the next free number, in the
 **The mix and the hose**
 - The wall, the waste and the mix that's left always add up to the starting mix plus what you
   ordered.
-- An order is taken exactly when the job isn't over and has one of its three left. It adds exactly
+- An order is refused exactly when the job is over or has used all three. Otherwise it adds exactly
   20 litres and changes nothing else in the job. It doesn't start the clock or end a pause.
 - A retry starts with the house's usual mix and three orders. Orders are taken only on the job
-  screen, where no driving key but m changes the mix. That m places an order is only tested, and so
-  is showing the orders, a refusal and the mix bar.
+  screen, where no driving key but m changes the mix.
 - An open nozzle pumps a litre at each step, and that's waste unless it has entered a cell that
   needs a layer. A shut one pumps nothing outside a purge.
 - The hose clogs exactly when the flow is shut and it has been stiffening for 60 ticks. The purge
@@ -94,8 +97,7 @@ new, it renames that file to `houses.damaged-1`, or the next free number, in the
 - However the flow is worked, concrete never stands in the hose for 4 seconds without a clog. The
   hose never clogs sooner than 3 seconds after pumping.
 - A tick opens or shuts the flow only for a skip. Which cells can be skipped is only tested.
-- The job ends exactly when the mix is gone or every wall is at its full height. That the report is
-  then drawn is only tested.
+- The job ends exactly when the mix is gone or every wall is at its full height.
 
 **The nozzle and the controls**
 - The nozzle steps at its gear's pace, except during a purge. It moves only at a step, by at most
@@ -103,15 +105,14 @@ new, it renames that file to `houses.damaged-1`, or the next free number, in the
 - It takes a turn onto a wall at the next step, and with no turn waiting it follows its wall. Turns
   that have to wait, and driving across the floor, are only tested.
 - The driving keys don't move the nozzle, or change the clock, the plan, the walls or the hose. Only
-  the timer moves the clock on, by one tick at a time. What each key does is only tested, and so is
-  when the timer runs.
+  the timer moves the clock on, by one tick at a time.
 
 **What the player sees**
-- A begun and unfinished cell is given green, or a blank top row without color, exactly when a layer
-  would do no damage at any tick in the next 3 seconds. It's given `~~~~` exactly when a layer would
-  cause a slump. One with `!!` is safe in that tick, but may be cold when the nozzle gets there.
-  Putting the cells on the screen, and the gauge for the cell ahead, are only tested.
-- No cell stays soft for ever: it's ready from 10 to 12 seconds after its last layer, at the least.
+- A partly built cell is marked as ready exactly when a layer would do no damage at any tick in the
+  next 3 seconds. That mark is green, with a blank top row. The cell is marked `~~~~` exactly when a
+  layer would cause a slump. One with `!!` is safe now, but may be cold when the nozzle gets there.
+  The "Cell ahead" gauge is only tested.
+- No cell stays soft for ever. It's always ready between 10 and 12 seconds after its last layer.
 - In any plan, each cell of each wall is in some side view, with nothing in front of it. That the
   arrow keys reach those views, and that they draw each slump and seam, is only tested. The tests
   read every layer off the screen, for the five houses and for extreme and generated drawings.
@@ -119,36 +120,40 @@ new, it renames that file to `houses.damaged-1`, or the next free number, in the
   slumps, or no seams, exactly when there are none. Other counts and scores, the stars and the roof
   are only tested.
 - The end of a job raises that house's best score if it was beaten, and leaves the others alone.
-  That the scores survive a retry or a visit to the menu is only tested.
+  It's only tested that a retry or a visit to the menu keeps your houses, scores and approvals.
 
 **Your houses**
 - A job always prints the chosen house's present plan, and starts with 15% more mix than its walls
   hold, rounded down. The nozzle starts on the first wall cell in reading order.
 - A draft is approved exactly when such a job ends complete, with no slump or seam, and has pumped
-  no more than it started with. Adding, changing or deleting a house approves nothing. The word on
-  the menu is only tested.
+  no more than it started with. Adding, changing or deleting a house approves nothing.
 - A new house has no score. A changed one keeps its score and its approval exactly when its plan is
   the same. Adding, changing or deleting a house leaves the other houses and their scores alone.
   That the keys act on the house that you chose is only tested.
 - A name is accepted exactly when it has 1 to 16 characters without its outer spaces, and no other
-  house has it, ignoring case. You never have more than 20 houses.
+  house has it, ignoring case. Typing it is only tested, and takes only ASCII, so "Café" becomes
+  "Caf".
+- You never have more than 20 houses of your own. That's checked each time one is added. Refusing a
+  21st before you draw it is only tested.
 - The cursor stays on the board, and a pen that's down marks its cell and no other. Undo, cropping
   the site, and the check for four walls in one piece are only tested.
 
 **Keeping**
-- What's written reads back as the same houses, scores and approvals. That a save from before mix
-  could be ordered keeps its approvals is only tested.
-- A game writes the file only if it was given the lock at its start, and never if it found the file
-  unreadable. If it found the file damaged, it moves that aside first.
-- It's only tested that each change is saved at once, that the lock keeps a second game out, that
-  a damaged or unreadable file is noticed, and that a save survives a kill, a power cut or a failing
-  disk.
+- The save's format loses nothing: it reads back as the same houses, scores and approvals. It's only
+  tested that each change is saved at once, that the next game loads it, even after a kill, a power
+  cut or a failing disk, and that a save from before mix could be ordered keeps its approvals.
+- A game saves only if it locked the save's folder when it started. That the lock keeps a second
+  game from saving is only tested.
+- A game never saves if it found the file unreadable. If it found the file damaged, it saves only
+  after the step that moves the file aside. It's only tested that it notices either fault, and that
+  no damaged file is lost in that step.
+- A game takes the lock and reads the file only when it starts, so **quit before you restore, move
+  or delete the file or its folder.** Otherwise houses can be lost with no warning (see REVIEWS.md).
 
 It's only tested that every built-in house can be printed with no flaw and no waste, by a scripted
-lap for each, and that no drawing crashes the game. The menu, the messages and the rest of what's
-drawn have example tests. The shape of a plan's drawing is checked at run time, as are any indexes
-and sums that the compiler couldn't prove safe. The proofs about houses and scores assume that
-looking up a house and working out a score don't panic.
+lap for each, and that no drawing crashes the game. Any index or sum that the compiler couldn't
+prove safe is checked as the game runs. The proofs about houses and scores assume that those checks
+pass when a house is looked up or a score is worked out.
 
 ## The code
 
