@@ -56,3 +56,50 @@ I saw each of these. They may be deliberate, but could cost a player some work.
    ignored. Should the game take those, or say why not?
 
 The open question in NOTES.md, on whether ordered mix may approve a house, still stands.
+
+## 2027-01-09, again, at 7ed9f26
+
+I found one small bug, in skipping. The code hasn't changed since the review above, so its two bugs
+and its questions still stand. I looked where it didn't, always in the built game.
+
+### What I tried
+- **Whole games,** by the real clock: each built-in house at three speeds. All five can score 100.
+  In 14 games the score, slumps and seams matched a separate count made from README.md's rules. In
+  the other, my lap kept the flow shut too long and clogged, so I had no count to compare.
+- **Skips on plans that only a player can draw:** openings that touch each other or a junction, a
+  door at a dead end, and a wall two cells thick.
+- **The terminal and the clock:** Ctrl-Z, a stopped process, stalled output, a hangup, a flood of
+  keys, windows from 1 by 1 to 1000 by 500, six kinds of TERM, pipes, and shrinking the window during
+  a name or a question. About 50,000 random keys, with resizes, gave no panic.
+- **The save:** 150 kills during runs of saves, quitting in the same burst of keys as a save, a write
+  that's cut short and then retried, four games started at once, a damaged file of 300 MB, a hard
+  link, links within the folder, and good and dangling links to it and its parents. No saved house
+  was lost.
+
+### Bugs
+1. **x before a door also skips a window or a junction that touches it, and leaves that unprinted.**
+   No built-in house has such a pair, but a window beside a door is an ordinary thing to draw.
+   - Input: draw the single row `###DW###`, by `n`, space, `lllllll`, space, `hhh2`, space twice,
+     `h3` and space. Name it and start it. Press `x` and then right, and pause at tick 35.
+   - Right answer: 6 L of wall, with a layer on the sill. README.md says that x "skips the next door,
+     window or junction: the flow is shut over it, and open after it". The menu also says "the next",
+     and NOTES.md gives no exception.
+   - What it did: 5 L of wall, and a bare sill, with no message. The flow opened only after the
+     window. Pressing space while the nozzle is on the door gets round it.
+   - It can cost the roof. Copy the Garden shed, make its bottom row `##WDD#####`, and drive six
+     clockwise laps at speed 2, with x before the door, and before each sill once it's finished. The
+     new sill gets no layer, and once the mix runs out the report has 98% and 2 never printed. With
+     `#W#DD#####`, driving in the same way scores 100.
+   - A junction is missed too, as in `##D###` over `...#..`.
+
+### For the owner to decide
+I saw each of these. They may be deliberate, but could spoil a print or mislead a player.
+1. **One x can keep the flow shut until the hose clogs.** In a wall two cells thick, every cell but
+   the corners is a junction, so on two rows of 14, `x` and right print nothing and clog at speed 3.
+   In `####D`, a skip stops on the door, and clogs there unless you steer back or open the flow.
+   Should a skip end sooner?
+2. **A house with unfinished walls and no roof can pass.** The 98% above gets two stars, and "The mix
+   ran out. It passes, with a few remarks." Should passing need a roof?
+3. **A job doesn't wait for a player who can't see it.** When the terminal took no output for
+   5 seconds, as on a bad connection, the job ran on for about 100 ticks. Ctrl-Z does stop the clock,
+   but `fg` starts it again at once. Should either pause the job?
