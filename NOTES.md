@@ -1,10 +1,7 @@
 # Notes
 
 ## Open questions
-1. Should ordered mix be able to approve a house? "Order more mix" lets such a print be the best
-   score, but doesn't mention approval, so rule 8 stands. A flawless print that pumped more than the
-   house's usual mix scores 100, and the house stays a draft. One that ordered, but pumped no more
-   than the usual mix, approves it, since it would have gone just the same without the order.
+None.
 
 ## Rules that must always hold
 1. A layer has a weak seam exactly when I came back to that same cell too late, counted to the tick.
@@ -57,6 +54,8 @@
 - Why a fourth order was refused stays for 3 seconds of the job's clock. It has a row of its own, so
   it hides no other message.
 - Ordering costs no score and no star.
+- An order that's never pumped doesn't stand in the way of approval. A flawless print that pumped
+  more than the house's usual mix scores 100, and the house stays a draft.
 
 ### Drawing and the menu
 - A house opens at the top left of the board, wherever it was drawn.
