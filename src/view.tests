@@ -1095,3 +1095,20 @@ test "m does nothing on the menu or the board, and is a letter in a name" {
   player.save_as("my farm")
   expect player.chosen() == "my farm draft"
 }
+
+test "a shed that runs out of mix with four layers to go can't pass" {
+  var player = at_the_shed()
+  player.press(" " + right)
+  player.wait_unseen(100)
+  player.press(" z")
+  for _ in 0..6 {
+    for (key, cells) in [(down, 6), (left, 9), (up, 6), (right, 9)] {
+      if player.app.stage is :printing { player.press(key) }
+      player.wait_unseen(7 * cells)
+    }
+  }
+
+  expect player.app.job.now == 1318 and player.reads("Never printed", "4")
+  expect player.reads("Sound", "97% ★★☆")
+  expect player.look().lines()[21] == " The mix ran out. Unfinished, so it can't pass."
+}
