@@ -65,11 +65,26 @@ pub table stars(score: Int) -> Str {
   else    => "☆☆☆"
 }
 
-pub table verdict(score: Int) -> Str {
-  100     => "Flawless. The inspector wants to move in."
-  90..=99 => "It passes, with a few remarks."
-  60..=89 => "It stands, but don't lean on it."
-  else    => "Condemned. Call it a sculpture."
+pub table Verdict | text: Str {
+  flawless        | "Flawless. The inspector wants to move in."
+  passes          | "It passes, with a few remarks."
+  stands          | "It stands, but don't lean on it."
+  condemned       | "Condemned. Call it a sculpture."
+}
+
+pub fn verdict(job: Job) -> Verdict {
+  // A house passes exactly when every layer is there, and nine in ten of them are sound.
+  claim (result is :flawless | :passes)
+    == (job.is_complete() and 10 * Report(job).sound >= 9 * job.plan.volume())
+
+  verdict_for(Report(job).score())
+}
+
+table verdict_for(score: Int) -> Verdict {
+  100     => :flawless
+  90..=99 => :passes
+  60..=89 => :stands
+  else    => :condemned
 }
 
 test "one flaw costs the third star" {
@@ -81,6 +96,7 @@ test "the stars and the verdict change at 60, 90 and 100, and nowhere else" {
   for score in 0..=100 {
     earned = [60, 90, 100].count(needed => score >= needed)
     expect stars(score) == "★".repeat(earned) + "☆".repeat(3 - earned)
-    expect verdict(score).starts_with(["Condemned", "It stands", "It passes", "Flawless"][earned])
+    expect verdict_for(score).text
+      .starts_with(["Condemned", "It stands", "It passes", "Flawless"][earned])
   }
 }
