@@ -22,6 +22,7 @@ None.
    destroyed.
 10. An order adds exactly 20 litres. It doesn't touch the clock, the nozzle, the walls or the hose.
 11. A job in which I order nothing plays exactly as it would if there were no orders.
+12. An unfinished house never passes.
 
 ## Other rules
 ### Printing
@@ -46,6 +47,8 @@ None.
   that cell.
 - A house gets one star for a score of 60, two for 90 and three for 100, and a roof only if no layer
   is missing.
+- An unfinished house that scores 90 or more is told "Unfinished, so it can't pass." It keeps its
+  score and its stars.
 
 ### Ordering mix
 - Every job, a retry included, starts with the house's usual mix and three orders.

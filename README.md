@@ -35,7 +35,8 @@ green when it's ready for more, and will be safe for at least 3 seconds.
   the nozzle is standing still. You get 15% more mix than the walls hold. The job ends the moment
   that the mix runs out, so order more in time.
 
-The score is the share of the planned layers that were printed with no slump and no seam.
+The score is the share of the planned layers that were printed with no slump and no seam. A house
+passes with 90 or more, but only if it's finished.
 
 ## Drawing your own houses
 
@@ -119,6 +120,8 @@ clock keeps that pace and stops for a pause.
 - A house scores 100 exactly when it's complete and has no slump or seam. The report counts no
   slumps, or no seams, exactly when there are none. Other counts and scores, the stars and the roof
   are only tested.
+- The verdict is a pass exactly when the house is complete and at least nine in ten of its layers
+  are sound. Its wording, and which verdict the other houses get, are only tested.
 - The end of a job raises that house's best score if it was beaten, and leaves the others alone.
   It's only tested that a retry or a visit to the menu keeps your houses, scores and approvals.
 

@@ -68,6 +68,7 @@ pub table stars(score: Int) -> Str {
 pub table Verdict | text: Str {
   flawless        | "Flawless. The inspector wants to move in."
   passes          | "It passes, with a few remarks."
+  unfinished      | "Unfinished, so it can't pass."
   stands          | "It stands, but don't lean on it."
   condemned       | "Condemned. Call it a sculpture."
 }
@@ -77,14 +78,15 @@ pub fn verdict(job: Job) -> Verdict {
   claim (result is :flawless | :passes)
     == (job.is_complete() and 10 * Report(job).sound >= 9 * job.plan.volume())
 
-  verdict_for(Report(job).score())
+  verdict_for(Report(job).score(), job.is_complete())
 }
 
-table verdict_for(score: Int) -> Verdict {
-  100     => :flawless
-  90..=99 => :passes
-  60..=89 => :stands
-  else    => :condemned
+table verdict_for(score: Int, is_complete: Bool) -> Verdict {
+  100     | _     => :flawless
+  90..=99 | true  => :passes
+  90..=99 | false => :unfinished
+  60..=89 | _     => :stands
+  _       | _     => :condemned
 }
 
 test "one flaw costs the third star" {
@@ -96,7 +98,14 @@ test "the stars and the verdict change at 60, 90 and 100, and nowhere else" {
   for score in 0..=100 {
     earned = [60, 90, 100].count(needed => score >= needed)
     expect stars(score) == "★".repeat(earned) + "☆".repeat(3 - earned)
-    expect verdict_for(score).text
+    expect verdict_for(score, true).text
       .starts_with(["Condemned", "It stands", "It passes", "Flawless"][earned])
+  }
+}
+
+test "an unfinished house gets a finished one's verdict, unless that's a pass" {
+  for score in 0..100 {
+    expect verdict_for(score, false)
+      == if score >= 90 { :unfinished } else { verdict_for(score, true) }
   }
 }

@@ -1112,3 +1112,18 @@ test "a shed that runs out of mix with four layers to go can't pass" {
   expect player.reads("Sound", "97% ★★☆")
   expect player.look().lines()[21] == " The mix ran out. Unfinished, so it can't pass."
 }
+
+test "a finished house with one slump passes" {
+  var player = with_square()
+
+  // It prints one cell and backs up with the flow shut, so the first lap squashes that layer.
+  for keys in ["\rz" + right, " " + left] {
+    player.press(keys)
+    player.wait_unseen(7)
+  }
+
+  player.press(" ")
+  player.drive_laps(2)
+  expect player.reads("Slumps", "1") and player.reads("Sound", "99% ★★☆")
+  expect player.look().lines()[21] == " The walls are up. It passes, with a few remarks."
+}
