@@ -214,6 +214,48 @@ test "a skip crosses one whole opening, and no more" {
   expect job.stacks.map(stack => stack.height()) == [0, 1, 0, 0, 1, 1, 1]
 }
 
+// Starts a job with x and right.
+fn skipping_east(drawing: Str) -> Job {
+  var job = Job(Plan(drawing), 1000)
+  job.toggle_skip()
+  job.steer(:east)
+  job
+}
+
+test "a skip over a door prints the sill beside it, until that's finished" {
+  var job = skipping_east("###DW###")
+  _ = job.run(35)
+  expect (job.wall(), job.stacks[4].height(), job.waste) == (6, 1, 0)
+
+  job.steer(:west)
+  _ = job.run(20)
+  expect job.stacks[4].layers[1].printed_at == 50 and job.waste == 1
+  _ = job.run(15)
+  job.toggle_skip()
+  job.steer(:east)
+  _ = job.run(25)
+  expect (job.now, job.wall(), job.waste) == (95, 15, 1)
+}
+
+test "a skip leaves one window or junction bare, and prints the next" {
+  (drawing, ticks, top_row) = each(
+    ("##D###\n...#..", 25, "010111"),
+    ("##WWDW##", 35, "01000111"),
+    ("##############\n##############", 65, "00111111111111"),
+    ("###WW##\n...#...", 30, "0110011"),
+    ("##WD###", 30, "0100111"),
+  )
+
+  var job = skipping_east(drawing)
+  expect job.run(ticks) == [] and job.waste == 0
+  expect job.stacks[..top_row.size].map(stack => "{stack.height()}").join("") == top_row
+}
+
+test "a skip that stops at a dead end clogs" {
+  var job = skipping_east("####D")
+  expect job.run(78) == [] and job.run(1) == [:clog]
+}
+
 test "a skip with the flow shut opens it just past the junction" {
   var job = Job(Plan("#####\n..#.."), 100)
   job.toggle_flow()

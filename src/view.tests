@@ -1127,3 +1127,30 @@ test "a finished house with one slump passes" {
   expect player.reads("Slumps", "1") and player.reads("Sound", "99% ★★☆")
   expect player.look().lines()[21] == " The walls are up. It passes, with a few remarks."
 }
+
+test "x leaves both cells of the shed's top window bare" {
+  var player = at_the_shed()
+  player.press("x" + right)
+  player.wait_unseen(45)
+  expect player.reads("Wall", "7 of 160 L") and player.reads("Waste", "0 L")
+  expect player.app.job.stacks[4..6].all(stack => stack.height() == 0)
+}
+
+test "a shed with a window beside its door can be printed with no flaw and no waste" {
+  var player = Player {}
+  player.press("e")
+  player.mark(2, 6, "2")
+  expect player.board().ends_with("\n##WDD#####")
+  player.save_as("Mine")
+  player.press("\rz")
+  for lap in 0..6 {
+    top = if lap < 2 { right } else { "x" + right }
+    for (keys, cells) in [(top, 9), (down, 6), ("x" + left, 9), (up, 6)] {
+      player.press(keys)
+      player.wait_unseen(7 * cells)
+    }
+  }
+
+  expect player.look().contains("The walls are up") and player.app.job.now == 1260
+  expect player.reads("Sound", "100% ★★★") and player.reads("Waste", "0 L")
+}
