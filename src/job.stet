@@ -234,6 +234,14 @@ pub fn Job.tick(edit self) -> Mishap? {
     if left == 1 { @hose == :clear(0) } else { @hose is :clogged(rest) and rest == left - 1 }
   }
 
+  // A skip that's under way leaves out no needed layer, unless it's still crossing a window.
+  claim if old @skip is :crossing
+      and @nozzle.spot != old @nozzle.spot
+      and has_room(old self, @nozzle.spot)
+      and not @is_open {
+    @plan.tile(old @nozzle.spot) is :window and @plan.tile(@nozzle.spot) is :window
+  }
+
   claim pumps_when_due(old self, self)
   claim keeps_pace(old self, self)
   claim works_valve_for_skips_alone(old self, self)

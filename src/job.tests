@@ -1,3 +1,7 @@
+import random
+import ./houses { BuiltIn }
+import ./plan { Tile }
+
 // A corridor of wall with a doorway in it.
 fn corridor(batch: Litres = 100) -> Job { Job(Plan("###D#\n....."), batch) }
 
@@ -254,6 +258,63 @@ test "a skip leaves one window or junction bare, and prints the next" {
 test "a skip that stops at a dead end clogs" {
   var job = skipping_east("####D")
   expect job.run(78) == [] and job.run(1) == [:clog]
+}
+
+// Returns all the cells of the one door, window or junction that's at this spot.
+fn whole_of(plan: Plan, spot: Spot) -> List<Spot> {
+  var cells: List<Spot> = [spot]
+  if plan.tile(spot) is :wall { return cells }
+  for _ in plan.tiles {
+    for other in plan.track() {
+      is_beside = cells.any(cell => (cell.x - other.x).abs() + (cell.y - other.y).abs() == 1)
+      if is_beside and plan.tile(other) == plan.tile(spot) { cells.push_unique(other) }
+    }
+  }
+
+  cells
+}
+
+test "on any plan, a skip shuts the flow over what was skipped, and then what needs no layer" {
+  var rng = random.new(1), met = Set<(Tile, Bool)>()
+  for _ in 0..200 {
+    rows =
+      List.filled_by(3, _ => List.filled_by(3, _ => ["#", "#", "W", "W", "D", "."][rng.below(6)]))
+    plan = Plan(rows.map(row => "#" + row.join("")).join("\n"))
+    var job = Job(plan, 1000), skipped = List<Spot>()
+    for _ in 0..150 {
+      if rng.below(3) == 0 { job.toggle_skip() }
+      if rng.below(10) == 0 { job.toggle_flow() }
+      job.steer(Direction.all[rng.below(4)])
+      before = copy job
+      _ = job.run(5)
+      spot = job.nozzle.spot
+      if spot == before.nozzle.spot or before.skip is :off { continue }
+
+      can_skip = plan.tile(spot) is :door | :window or plan.is_junction(spot)
+      if before.skip is :armed {
+        if can_skip { skipped = whole_of(plan, spot) }
+        expect job.is_open == (before.is_open and not can_skip)
+      } else if skipped.has(spot) {
+        expect not job.is_open
+      } else {
+        skipped.clear()
+        is_finished = before.stack(spot).height() == plan.tile(spot).layers
+        expect job.is_open == not (can_skip and is_finished)
+        if can_skip { met.add((plan.tile(spot), is_finished)) }
+      }
+    }
+  }
+
+  // Skips ran on into doors, and into windows and junctions that were finished or not.
+  expect met.size == 5
+}
+
+test "in a built-in house, a skip never runs on into another door, window or junction" {
+  plan = each(BuiltIn.all).plan()
+  for spot in plan.track().filter(spot => plan.is_skippable(spot)) {
+    next = Direction.all.map(way => spot.toward(way)).filter(next => plan.is_skippable(next))
+    expect next.all(cell => whole_of(plan, spot).has(cell))
+  }
 }
 
 test "a skip with the flow shut opens it just past the junction" {
