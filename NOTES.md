@@ -23,6 +23,7 @@ None.
 10. An order adds exactly 20 litres. It doesn't touch the clock, the nozzle, the walls or the hose.
 11. A job in which I order nothing plays exactly as it would if there were no orders.
 12. An unfinished house never passes.
+13. A skip leaves out a needed layer only on the one window or junction that I skipped.
 
 ## Other rules
 ### Printing
@@ -43,6 +44,9 @@ None.
   of a lap.
 - A slumped layer doesn't slump again, and still counts toward the wall's six.
 - A second x calls a skip off, unless the nozzle is already crossing. Space ends a crossing.
+- Past what it skipped, a skip judges a window cell by cell, so it opens the flow on the first cell
+  that needs a layer. That goes for the skipped window too, if the nozzle turns back to it.
+- A skip that stops at a dead end keeps the flow shut, so the hose clogs.
 - The latest mishap's message stays for 3 seconds. After a spill, it calls for x only if x can skip
   that cell.
 - A house gets one star for a score of 60, two for 90 and three for 100, and a roof only if no layer

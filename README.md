@@ -16,7 +16,7 @@ It needs a terminal of at least 80 by 24.
 |-|-|
 | arrows, or h j k l | Steer. Press a turn early, and the nozzle takes it where the wall does. |
 | space | Opens or shuts the flow. With it shut, you can leave the walls and cross the floor. |
-| x | Skips the next door, window or junction: the flow is shut over it, and open after it. |
+| x | Skips one door, window or junction, the next that you reach. |
 | z, c | Slower and faster: 11, 7, 5, 4 or 3 ticks for each cell. |
 | m | Orders 20 more litres of mix, which come at once. A job has three orders. |
 | p, r, Esc, q | Pause, retry, back to the menu, and quit. |
@@ -34,6 +34,10 @@ green when it's ready for more, and will be safe for at least 3 seconds.
 - **Waste.** An open nozzle pumps a litre at each step. That's waste if the cell needs none, or if
   the nozzle is standing still. You get 15% more mix than the walls hold. The job ends the moment
   that the mix runs out, so order more in time.
+- **Skips.** Door cells side by side are one door, and window cells one window, even where walls
+  meet. Each other junction cell is one by itself. The flow is shut over the one that you skip. Past
+  it, the flow stays shut over doors and over finished windows and junctions, and opens on entering
+  any other cell.
 
 The score is the share of the planned layers that were printed with no slump and no seam. A house
 passes with 90 or more, but only if it's finished.
@@ -97,7 +101,9 @@ clock keeps that pace and stops for a pause.
   takes 40 ticks, and wastes a litre in every fourth.
 - However the flow is worked, concrete never stands in the hose for 4 seconds without a clog. The
   hose never clogs sooner than 3 seconds after pumping.
-- A tick opens or shuts the flow only for a skip. Which cells can be skipped is only tested.
+- A tick opens or shuts the flow only for a skip, and exactly as "Skips" says above. So a skip
+  leaves out a needed layer only on the window or junction where it began. Which cells are junctions
+  is only tested.
 - The job ends exactly when the mix is gone or every wall is at its full height.
 
 **The nozzle and the controls**

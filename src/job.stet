@@ -26,8 +26,9 @@ pub table ticks_per_cell(gear: Gear) -> Ticks {
 // `age` is the number of ticks since the cell was last printed.
 pub type Mishap = slump(age: Ticks) | seam(age: Ticks) | spill(is_skippable: Bool) | puddle | clog
 
-// A skip shuts the flow over the next junction or opening, and opens it on the far side.
-pub type Skip = off | armed | crossing
+// A skip shuts the flow over the next door, window or junction. Once it's past that one, it crosses
+// only those that need no layer.
+pub type Skip = off | armed | crossing(is_past: Bool)
 
 pub type Job {
   pub readonly plan: Plan,
@@ -53,7 +54,7 @@ pub type Job {
   // Nothing is built above the plan, in a doorway or on the floor.
   claim every i in 0..@stacks.size { @stacks[i].height() <= @plan.tiles[i].layers }
   // The flow is shut while a skip is crossing.
-  claim if @skip is :crossing { not @is_open }
+  claim if @skip is :crossing(_) { not @is_open }
   // However the flow is worked, concrete never stands in the hose for 4 seconds without a clog.
   claim if @hose is :clear(count) { count <= @stood_for < 80 }
   // That's 3 seconds, and up to a step before the flow is shut and another after it's opened.
@@ -130,20 +131,20 @@ pub fn Job.next_spot(self) -> Spot? {
   if preview.step(@plan, @keeps_to_walls()) { preview.spot } else { none }
 }
 
-fn Job.keeps_to_walls(self) -> Bool { @is_open or @skip is :crossing }
+fn Job.keeps_to_walls(self) -> Bool { @is_open or @skip is :crossing(_) }
 
 pub fn Job.steer(edit self, way: Direction) { @nozzle.turn = way }
 
 pub fn Job.toggle_flow(edit self) {
   @is_open = not @is_open
-  if @skip is :crossing { @skip = :off }
+  if @skip is :crossing(_) { @skip = :off }
 }
 
 pub fn Job.toggle_skip(edit self) {
   @skip = match @skip {
     :off => :armed
     :armed => :off
-    :crossing => :crossing
+    :crossing(_) => @skip
   }
 }
 
@@ -234,12 +235,12 @@ pub fn Job.tick(edit self) -> Mishap? {
     if left == 1 { @hose == :clear(0) } else { @hose is :clogged(rest) and rest == left - 1 }
   }
 
-  // A skip that's under way leaves out no needed layer, unless it's still crossing a window.
-  claim if old @skip is :crossing
+  // A skip that's under way leaves out no needed layer, unless it's still on its first window.
+  claim if old @skip is :crossing(is_past)
       and @nozzle.spot != old @nozzle.spot
       and has_room(old self, @nozzle.spot)
       and not @is_open {
-    @plan.tile(old @nozzle.spot) is :window and @plan.tile(@nozzle.spot) is :window
+    not is_past and @plan.tile(old @nozzle.spot) is :window and @plan.tile(@nozzle.spot) is :window
   }
 
   claim pumps_when_due(old self, self)
@@ -256,8 +257,9 @@ pub fn Job.tick(edit self) -> Mishap? {
   }
 
   is_due = @since_step + 1 >= ticks_per_cell(@gear)
+  from = @nozzle.spot
   has_moved = is_due and @nozzle.step(@plan, @keeps_to_walls())
-  if has_moved { @follow_skip() }
+  if has_moved { @follow_skip(from) }
   @since_step = if is_due { 0 } else { @since_step + 1 }
 
   // The hose comes after the step, since a skip may just have shut the flow.
@@ -268,13 +270,17 @@ pub fn Job.tick(edit self) -> Mishap? {
   if @hose is :clogged(_) { :clog } else { none }
 }
 
-// Works the valve for a skip, as the nozzle enters a cell.
-fn Job.follow_skip(edit self) {
-  is_skippable = @plan.is_skippable(@nozzle.spot)
-  if @skip is :armed and is_skippable {
-    (@skip, @is_open) = (:crossing, false)
-  } else if @skip is :crossing and not is_skippable {
-    (@skip, @is_open) = (:off, true)
+// Works the valve for a skip, as the nozzle enters a cell from the one beside it.
+fn Job.follow_skip(edit self, from: Spot) {
+  spot = @nozzle.spot
+  is_skippable = @plan.is_skippable(spot)
+  is_same_opening = @plan.tile(spot) is :door | :window and @plan.tile(spot) == @plan.tile(from)
+  match @skip {
+    :armed if is_skippable => (@skip, @is_open) = (:crossing(false), false)
+    :off | :armed => {}
+    :crossing(false) if is_same_opening => {}
+    :crossing(_) if is_skippable and not @needs_layer(spot) => @skip = :crossing(true)
+    :crossing(_) => (@skip, @is_open) = (:off, true)
   }
 }
 
@@ -342,15 +348,25 @@ spec fn has_room(job: Job, spot: Spot) -> Bool {
   job.plan.has(spot) and job.stacks[i].layers.size < job.plan.tiles[i].layers
 }
 
-// A skip shuts the flow on entering a junction or an opening, and opens it on entering any other
-// cell. Otherwise the flow stays as the player left it, even through a purge.
+// A skip shuts the flow on entering a door, a window or a junction, and keeps it shut to the end of
+// that door or window. Once past, it opens the flow on entering any cell but a door, or a finished
+// window or junction. Otherwise the flow stays as the player left it, even through a purge.
 spec fn works_valve_for_skips_alone(before: Job, after: Job) -> Bool {
-  has_moved = after.nozzle.spot != before.nozzle.spot
-  is_skippable = before.plan.is_skippable(after.nozzle.spot)
-  if has_moved and before.skip is :armed and is_skippable {
-    after.skip is :crossing and not after.is_open
-  } else if has_moved and before.skip is :crossing and not is_skippable {
-    after.skip is :off and after.is_open
+  spot = after.nozzle.spot
+  has_moved = spot != before.nozzle.spot
+  tile = before.plan.tile(spot)
+  is_junction = before.plan.is_junction(spot)
+  if has_moved and before.skip is :armed and (tile is :door | :window or is_junction) {
+    after.skip == :crossing(false) and not after.is_open
+  } else if has_moved and before.skip is :crossing(is_past) {
+    if not is_past
+        and (before.plan.tile(before.nozzle.spot), tile) is (:door, :door) | (:window, :window) {
+      after.skip == before.skip and not after.is_open
+    } else if tile is :door or ((tile is :window or is_junction) and not has_room(before, spot)) {
+      after.skip == :crossing(true) and not after.is_open
+    } else {
+      after.skip is :off and after.is_open
+    }
   } else {
     after.skip == before.skip and after.is_open == before.is_open
   }

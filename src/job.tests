@@ -355,7 +355,7 @@ test "a second x doesn't end a crossing, but space does" {
   job.steer(:east)
   _ = job.run(5)
   job.toggle_skip()
-  expect job.run(5) == [] and job.skip is :crossing
+  expect job.run(5) == [] and job.skip is :crossing(_)
   job.toggle_flow()
   expect job.skip is :off and job.run(5) == [:spill(true)]
 }

@@ -57,11 +57,11 @@ fn draw_orders(edit screen: Frame, app: App) {
 }
 
 table flow_text(is_open: Bool, skip: Skip) -> Str {
-  _     | :crossing => "skipping"
-  true  | :armed    => "will skip"
-  false | :armed    => "SHUT to skip"
-  true  | :off      => "open"
-  false | :off      => "SHUT"
+  _     | :crossing(_) => "skipping"
+  true  | :armed       => "will skip"
+  false | :armed       => "SHUT to skip"
+  true  | :off         => "open"
+  false | :off         => "SHUT"
 }
 
 fn draw_hose(edit screen: Frame, state: Hose) {
