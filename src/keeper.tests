@@ -1,3 +1,4 @@
+import file_details
 import system { FakeDisk, FakeEnv }
 import ./plan { Plan }
 
@@ -65,6 +66,14 @@ test "a save that can't be read is left alone, for a later game" {
   Fs.read.answer_next(:failed(each(FsError.denied, :other, :busy)))
   expect save_in_a_game(["Barn"]).starts_with("Couldn't read what was saved. Nothing is saved: ")
   expect next_game() == (catalog_of(["Hut"]), "")
+}
+
+test "a named pipe is an unreadable save, and is left alone" {
+  io.make_folders("/home/pat/.local/share/laps")
+  file_details.make_pipe(file, 0o600)
+  expect save_in_a_game(["Hut"])
+    == "Couldn't read what was saved. Nothing is saved: it isn't an ordinary file."
+  expect io.stat(file)?.kind == :pipe
 }
 
 test "a second game reads the save, but writes nothing, even after the first has ended" {

@@ -2,10 +2,14 @@
 //
 // Keep this to what only the built program shows. Test whole screens with a ui.Session.
 import exec
+import file_details
+import io
 import net
 import settings
 import tasks
 import extra/tui
+
+const save_file: Path = ".local/share/laps/houses"
 
 // Plays the program's output on `screen`, which is a terminal emulator, until that shows `text`.
 fn wait_for(terminal: net.Conn, edit screen: tui.Pane, text: Str) {
@@ -31,6 +35,14 @@ fn start() -> exec.Child {
   child
 }
 
+fn quit(child: exec.Child, terminal: net.Conn) {
+  terminal.add("q".bytes)
+
+  // Read to the end, since it can't end while the terminal's buffer is full.
+  while tasks.limit_waits(10s, () => terminal.next()) is not none {}
+  if not exec.wait_for_end(child) is :exited(0) { panic("it didn't end cleanly") }
+}
+
 fn print_a_wall_and_quit() {
   child = start()
   terminal = Exec.stream(child, :input) else panic("it has no terminal")
@@ -43,11 +55,7 @@ fn print_a_wall_and_quit() {
   terminal.add("\x1b[C".bytes)
   wait_for(terminal, edit screen, "9 of 160 L")
   wait_for(terminal, edit screen, "Standing still")
-  terminal.add("q".bytes)
-
-  // Read to the end, since it can't end while the terminal's buffer is full.
-  while tasks.limit_waits(10s, () => terminal.next()) is not none {}
-  if not exec.wait_for_end(child) is :exited(0) { panic("it didn't end cleanly") }
+  quit(child, terminal)
 }
 
 // Makes the largest save that there can be, and then kills the game by dropping it.
@@ -81,8 +89,28 @@ fn find_the_last_house() {
   _ = take child
 }
 
+fn put_a_pipe_in_place_of_the_save() {
+  io.remove(save_file)
+  file_details.make_pipe(save_file, 0o600)
+}
+
+// Reading a real pipe would wait for ever.
+fn play_beside_a_pipe() {
+  put_a_pipe_in_place_of_the_save()
+  child = start()
+  terminal = Exec.stream(child, :input) else panic("it has no terminal")
+  var screen = tui.Pane.new(80, 24, 0)
+  wait_for(terminal, edit screen, "Farmhouse")
+  terminal.add("n lll\rA\r".bytes)
+  wait_for(terminal, edit screen, "► A")
+  wait_for(terminal, edit screen, "Couldn't read what was saved. Nothing is saved")
+  quit(child, terminal)
+  if io.stat(save_file)?.kind != :pipe { panic("the pipe is gone") }
+}
+
 fn main() {
   print_a_wall_and_quit()
   draw_twenty_full_boards()
   find_the_last_house()
+  play_beside_a_pipe()
 }
