@@ -77,6 +77,7 @@ None.
 - A save that fails is tried again every second, and on quitting. But a game that couldn't make or
   lock the folder when it started saves nothing.
 - A damaged save is moved aside when there's first something new to save, and saving goes on. One
-  that can't be read at all stays where it is, and that game saves nothing.
+  that can't be read at all, or isn't an ordinary file, stays where it is, and that game saves
+  nothing.
 - In a save from before mix could be ordered, each house that scored 100 is approved.
 - A second game shows what was saved when it started. It saves nothing even after the first quits.

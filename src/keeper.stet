@@ -1,4 +1,5 @@
 // Keeps the catalog on the disk, and says what's wrong when it can't.
+import file_details
 import io
 import settings
 import system { FsError }
@@ -45,7 +46,7 @@ fn lock_folder(folder: Path) -> io.Lock {
 }
 
 fn load(folder: Path) -> Keeper {
-  saved = io.read("{folder}/houses") catch e {
+  saved = file_details.open_regular_file("{folder}/houses").read_all() catch e {
     if e.reason is :missing { return Keeper { access: :folder(folder) } }
 
     // It may be perfectly good, so it's left for a later game to read.
@@ -116,5 +117,6 @@ table explain(reason: FsError) -> Text {
   :missing              => "the folder is gone"
   :not_folder           => "a file is in the way"
   :is_folder            => "a folder is in the way"
+  :not_file             => "it isn't an ordinary file"
   else                  => "the disk gave an error"
 }

@@ -1,4 +1,3 @@
-import file_details
 import system { FakeDisk, FakeEnv }
 import ./plan { Plan }
 
@@ -63,7 +62,7 @@ test "a damaged save stays put until there's a new one, and then each is kept as
 
 test "a save that can't be read is left alone, for a later game" {
   _ = save_in_a_game(["Hut"])
-  Fs.read.answer_next(:failed(each(FsError.denied, :other, :busy)))
+  Disk.read_at_yielding.answer_next(:failed(each(FsError.denied, :other, :busy)))
   expect save_in_a_game(["Barn"]).starts_with("Couldn't read what was saved. Nothing is saved: ")
   expect next_game() == (catalog_of(["Hut"]), "")
 }
