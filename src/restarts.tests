@@ -115,7 +115,7 @@ test "a save that's cut in half is reported and kept, and new scores are saved" 
     first = start_game()
     add_house(first, "Hut")
     quit(first)
-    saved = scenarios.read_file_bytes(save_file) else panic("nothing was saved")
+    saved = saved_bytes()
     half = saved[..saved.size / 2]
     scenarios.write_file(save_file, half)
 
@@ -196,5 +196,103 @@ test "whatever fails as a house is saved, the earlier ones are there next time" 
     menu = screen(start_game())
     expect menu.contains("Hut") and not menu.contains("Couldn't")
     expect menu.contains("Barn") or not seemed_saved
+  })
+}
+
+// Returns the player's own houses, as the next game lists them.
+fn next_games_houses() -> List<Text> {
+  game = start_game()
+  rows = screen(game).lines()[18..20].filter(row => row.contains("draft"))
+  expect screen(game).lines()[0] == ""  // There's no warning.
+  quit(game)
+  rows.map(row => row[5..21].trim())
+}
+
+fn saved_bytes() -> List<u8> {
+  scenarios.read_file_bytes(save_file) else panic("nothing was saved")
+}
+
+// Returns a save that holds Barn and Byre, and leaves the folder empty.
+fn make_backup() -> List<u8> {
+  game = start_game()
+  for name in ["Barn", "Byre"] { add_house(game, name) }
+  quit(game)
+  backup = saved_bytes()
+  scenarios.remove_file(save_file)
+  backup
+}
+
+test "a backup that's put back during a game stays, and every screen says why" with scenarios {
+  set_time_limit(120s)
+  scenarios.run(main.main, autostart: false, settings: home, () => {
+    warning = "Nothing is saved: the save has changed."
+    backup = make_backup()
+    game = start_game()
+    add_house(game, "Old")
+    scenarios.write_file(save_file, backup)
+    for (keys, title) in [
+      ("n lll\rA\r", "► A"),
+      ("n", "Drawing board"),
+      ("\x1b", "► A"),
+      ("\r", "Tick"),
+    ] {
+      press(game, keys, title)
+      expect screen(game).contains(warning)
+    }
+
+    print_to_the_end(game, 5s)
+    expect screen(game).contains(warning)
+    quit(game)
+    expect saved_bytes() == backup and next_games_houses() == ["Barn", "Byre"]
+  })
+}
+
+test "a game that finds a changed save just as it quits still says so" with scenarios {
+  set_time_limit(120s)
+  scenarios.run(main.main, autostart: false, settings: home, () => {
+    backup = make_backup()
+    game = start_game()
+    is_last_retry = each(true, false)
+    if is_last_retry {
+      set_free_bytes(0)
+      add_house(game, "A")
+      set_free_bytes(1_000_000)
+    }
+
+    scenarios.write_file(save_file, backup)
+    game.type_text(if is_last_retry { "q" } else { "n lll\rA\rq" })
+    expect game.wait_for_exit(2s) == 0 and saved_bytes() == backup
+    expect (game.terminal_output() + game.stderr()).contains(
+      "laps: Nothing is saved: the save has changed."
+    )
+  })
+}
+
+test "a save that's damaged during a game is kept aside, and saving goes on" with scenarios {
+  set_time_limit(120s)
+  scenarios.run(main.main, autostart: false, settings: home, () => {
+    game = start_game()
+    add_house(game, "Old")
+    scenarios.write_file(save_file, "junk")
+    add_house(game, "A")
+    expect screen(game).contains("It's kept as houses.damaged-1.")
+    quit(game)
+    expect scenarios.read_file("{save_file}.damaged-1") == "junk"
+    expect next_games_houses() == ["Old", "A"]
+  })
+}
+
+test "a save that's removed, or replaced by an exact copy, brings no warning" with scenarios {
+  set_time_limit(120s)
+  scenarios.run(main.main, autostart: false, settings: home, () => {
+    game = start_game()
+    add_house(game, "Old")
+    saved = saved_bytes()
+    scenarios.remove_file(save_file)
+    if each(true, false) { scenarios.write_file(save_file, saved) }
+    add_house(game, "A")
+    expect screen(game).lines()[0] == ""
+    quit(game)
+    expect next_games_houses() == ["Old", "A"]
   })
 }

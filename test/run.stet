@@ -89,18 +89,15 @@ fn find_the_last_house() {
   _ = take child
 }
 
-fn put_a_pipe_in_place_of_the_save() {
-  io.remove(save_file)
-  file_details.make_pipe(save_file, 0o600)
-}
-
 // Reading a real pipe would wait for ever.
-fn play_beside_a_pipe() {
-  put_a_pipe_in_place_of_the_save()
+fn play_beside_a_pipe(is_there_at_start: Bool) {
+  io.remove(save_file)
+  if is_there_at_start { file_details.make_pipe(save_file, 0o600) }
   child = start()
   terminal = Exec.stream(child, :input) else panic("it has no terminal")
   var screen = tui.Pane.new(80, 24, 0)
   wait_for(terminal, edit screen, "Farmhouse")
+  if not is_there_at_start { file_details.make_pipe(save_file, 0o600) }
   terminal.add("n lll\rA\r".bytes)
   wait_for(terminal, edit screen, "► A")
   wait_for(terminal, edit screen, "Couldn't read what was saved. Nothing is saved")
@@ -112,5 +109,5 @@ fn main() {
   print_a_wall_and_quit()
   draw_twenty_full_boards()
   find_the_last_house()
-  play_beside_a_pipe()
+  for is_there_at_start in [true, false] { play_beside_a_pipe(is_there_at_start) }
 }
