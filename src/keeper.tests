@@ -122,3 +122,46 @@ test "whichever step of a save fails, the damaged bytes are kept, and trying aga
 
   expect not keeper.has_failed() and next_game().0 == catalog_of(["Hut"])
 }
+
+// What the player may leave in place of the save, between two of a game's saves.
+type Meddling = same_save | earlier_save | backup | junk | nothing | pipe | folder
+
+test "whatever takes the save's place, only a game's own is written over" (steps: [Meddling; 6]) {
+  _ = save_in_a_game(["Older"])
+  var earlier = copy Fs.files[file]
+  _ = save_in_a_game(["Old"])
+  var own = copy Fs.files[file]
+  (opened, _lock) = open()
+  var keeper = copy opened, has_stopped = false, kept_aside = 0
+  for i, step in steps {
+    io.remove(file)
+    match step {
+      :same_save => io.save(file, own)
+      :earlier_save => io.save(file, earlier)
+      :backup => io.save(file, save_format.encode(catalog_of(["Barn", "Byre"])))
+      :junk => io.save(file, "junk {i}")
+      :nothing => {}
+      :pipe => file_details.make_pipe(file, 0o600)
+      :folder => io.make_folders(file)
+    }
+
+    before = (copy Fs.files, io.stat(file))
+    houses = catalog_of(["House {i}"])
+    keeper.save(houses)
+    if step is :earlier_save | :backup | :pipe | :folder { has_stopped = true }
+    expect keeper.warning().contains("Nothing is saved") == has_stopped and not keeper.has_failed()
+    expect keeper.warning().size < 79
+    if has_stopped {
+      expect (Fs.files, io.stat(file)) == before
+      continue
+    }
+
+    earlier = replace(edit own, Fs.files[file])
+    expect save_format.decode(own) == houses
+    if step is :junk {
+      kept_aside += 1
+      expect Fs.files["{file}.damaged-{kept_aside}"] == "junk {i}".bytes
+      expect keeper.warning().ends_with("It's kept as houses.damaged-{kept_aside}.")
+    }
+  }
+}
