@@ -24,6 +24,8 @@ None.
 11. A job in which I order nothing plays exactly as it would if there were no orders.
 12. An unfinished house never passes.
 13. A skip leaves out a needed layer only on the one window or junction that I skipped.
+14. A game never destroys a save that it didn't read or write itself, and never stops saving without
+    telling me.
 
 ## Other rules
 ### Printing
@@ -79,5 +81,9 @@ None.
 - A damaged save is moved aside when there's first something new to save, and saving goes on. One
   that can't be read at all, or isn't an ordinary file, stays where it is, and that game saves
   nothing.
+- A save counts as a game's own only if it has the very bytes that the game last read or wrote, or
+  last tried to write. So an earlier save of that same game stays, as any backup does.
+- If a passing disk error spoils the look before a save, that's a failed save, and is tried again.
+- A game that stopped saving, or whose last save failed, also says so on the terminal as it quits.
 - In a save from before mix could be ordered, each house that scored 100 is approved.
 - A second game shows what was saved when it started. It saves nothing even after the first quits.

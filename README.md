@@ -72,7 +72,19 @@ Your houses, their approvals and all best scores are saved as they change, in
 so if saving fails, or if another game is running, in which case this one saves nothing.
 
 If the file is damaged, the game says so and starts with the built-in five. Before it saves anything
-new, it renames that file to `houses.damaged-1`, or the next free number, in the same folder.
+new, it renames that file to `houses.damaged-1`, or the next free number, in the same folder. If
+the file can't be read, or isn't an ordinary file, the game leaves it alone, says so and saves
+nothing.
+
+A game looks at the file again each time that it has something to save. If that isn't what it last
+read or wrote:
+- A good or unreadable save stays as it is. The game says why, plays on and saves nothing more, so
+  restart it to use a backup that you've put back.
+- A damaged one is kept aside, and the game saves its own houses.
+- A missing one is written again. If the folder is gone too, saving fails until that's back.
+
+**A change that's made at the very moment of saving, between that look and the write, may go
+unnoticed and be lost.**
 
 ## What's proved
 
@@ -153,11 +165,12 @@ clock keeps that pace and stops for a pause.
   cut or a failing disk, and that a save from before mix could be ordered keeps its approvals.
 - A game saves only if it locked the save's folder when it started. That the lock keeps a second
   game from saving is only tested.
-- A game never saves if it found the file unreadable. If it found the file damaged, it saves only
-  after the step that moves the file aside. It's only tested that it notices either fault, and that
-  no damaged file is lost in that step.
-- A game takes the lock and reads the file only when it starts, so **quit before you restore, move
-  or delete the file or its folder.** Otherwise houses can be lost with no warning (see REVIEWS.md).
+- A game writes the file only if it has just found it missing, found the very bytes that it read or
+  wrote itself, or moved it aside. It moves only a file that it has just found damaged. It's only
+  tested that no damaged file is lost in that step, and that a pipe counts as unreadable.
+- A game that starts on an unreadable save, or that has stopped saving, never saves again. Then, or
+  after a failed save, it always has a warning. Showing that, and its wording, are only tested.
+- A game takes the lock only when it starts, so **quit before you move or delete the folder.**
 
 It's only tested that every built-in house can be printed with no flaw and no waste, by a scripted
 lap for each, and that no drawing crashes the game. Any index or sum that the compiler couldn't

@@ -12,7 +12,7 @@ const lock_wait = 200ms
 // Only the game that holds the folder's lock, and has read what's there, is given the folder.
 type Access = folder(Path) | refused(why: Text)
 
-// What was found at the start. A damaged file is moved aside before anything takes its place.
+// What was found in the folder. A damaged file is moved aside before anything takes its place.
 type Found = good | unreadable | damaged | moved_aside(number: Int)
 
 pub type Keeper {
@@ -20,6 +20,8 @@ pub type Keeper {
   access: Access,
   found: Found = :good,
   failure: FsError? = none,  // why `latest` isn't on the disk
+  known: List<u8>? = none,   // the good save that this game last read or wrote
+  tried: List<u8>? = none,   // a later one whose write failed, but may have reached the disk
 }
 
 // Loads what was saved. The caller has to hold the lock for as long as it uses the Keeper.
@@ -46,40 +48,95 @@ fn lock_folder(folder: Path) -> io.Lock {
 }
 
 fn load(folder: Path) -> Keeper {
-  saved = file_details.open_regular_file("{folder}/houses").read_all() catch e {
-    if e.reason is :missing { return Keeper { access: :folder(folder) } }
+  claim result.tried is none
+  claim if result.known is some(own) {
+    any read_save returned saved { saved == own }
+  }
 
+  known = read_save(folder) catch e {
     // It may be perfectly good, so it's left for a later game to read.
     return Keeper { access: :refused(explain(e.reason)), found: :unreadable }
   }
 
+  saved = known else return Keeper { access: :folder(folder) }
   latest = save_format.decode(saved) else return Keeper { access: :folder(folder), found: :damaged }
-  Keeper { latest, access: :folder(folder) }
+  Keeper { latest, access: :folder(folder), known }
 }
+
+// Returns none if there's no save.
+fn read_save(folder: Path) -> List<u8>? {
+  file_details.open_regular_file("{folder}/houses")
+      .read_all() catch io.Error { reason: :missing, .. } {
+    none
+  }
+}
+
+pub fn Keeper.may_save(self) -> Bool { @access is :folder(_) }
 
 pub fn Keeper.has_failed(self) -> Bool { @failure is not none }
 
 // A failure is kept for `warning`, and leaves the last good save whole.
 pub fn Keeper.save(edit self, houses: Catalog) {
-  // A game that was refused the folder never touches it.
-  claim if old @access is :refused(_) { io.save never called and move_aside never called }
-  claim (@access is :refused(_)) == (old @access is :refused(_))
+  // A game that's refused the folder never changes it, then or later.
+  claim if @access is :refused(_) { io.save never called and move_aside never called }
+  claim if old @access is :refused(_) { @access is :refused(_) }
 
-  // A damaged file is out of the way before anything is written.
-  claim before io.save(_, _, _) { old @found is not :damaged or move_aside returned _ }
+  // It writes only where it has just found nothing, or its own save, or has moved a file aside.
+  claim before io.save(_, _, _) {
+    move_aside returned _
+      or (last read_save returned saved
+        and (saved is none or saved == old @known or saved == old @tried))
+  }
+
+  // Only a damaged file is moved aside.
+  claim before move_aside(_) {
+    last read_save returned some(saved) and save_format.decode(saved) is none
+  }
+
+  // It never takes another's save for its own.
+  claim every own in [@known, @tried] {
+    own is none or own == old @known or own == old @tried or io.save(_, own else []) called
+  }
 
   // It reports no failure only if it has written these houses.
   claim if @access is :folder(_) and @failure is none { io.save returned _ }
-  claim before io.save(_, contents, _) { save_format.decode(contents) == houses }
+  claim before io.save(_, contents, _) {
+    if save_format.decode(contents) returns read_back { read_back == houses }
+  }
 
   @latest = houses
-  :folder(folder) = @access else return
+  :folder(folder) = copy @access else return
   @failure = none
   {
+    @check_save(folder)
+    if not @may_save() { return }
     if @found is :damaged { @found = move_aside(folder) }
-    io.save("{folder}/houses", save_format.encode(houses))
+    contents = save_format.encode(houses)
+    @tried = contents
+    io.save("{folder}/houses", contents)
+    @known = @tried.take()
   } catch e {
     @failure = e.reason
+  }
+}
+
+// Looks at what a save would replace, and gives up the folder if that has to stay.
+fn Keeper.check_save(edit self, folder: Path) {
+  saved = read_save(folder) catch e {
+    // These don't show that the file has changed, so they fail this try alone.
+    if e.reason is :other | :busy | :too_many | :changed | :canceled { fail e }
+    (@access, @found) = (:refused(explain(e.reason)), :unreadable)
+    return
+  }
+
+  if @found is :damaged { @found = :good }  // The player may have mended or removed it.
+  contents = saved else return
+  if saved == @known or saved == @tried {
+    @known = saved
+  } else if save_format.decode(contents) is none {
+    @found = :damaged
+  } else {
+    @access = :refused("the save has changed")
   }
 }
 
@@ -88,7 +145,7 @@ fn move_aside(folder: Path) -> Found {
   var number = 1
   loop {
     io.rename_new("{folder}/houses", "{folder}/houses.damaged-{number}") catch e {
-      // The player has moved it, or an earlier try did before it failed.
+      // The player has just moved it.
       if e.reason is :missing { return :good }
       if e.reason is not :exists { fail e }
       number += 1
@@ -101,6 +158,9 @@ fn move_aside(folder: Path) -> Found {
 
 // Returns one line for the screen, which is empty if all is well.
 pub fn Keeper.warning(self) -> Text {
+  // A game that isn't saving always says so.
+  claim if not @may_save() or @has_failed() { not result.is_empty() }
+
   unread = if @found is :good { "" } else { "Couldn't read what was saved. " }
   if @access is :refused(why) { return "{unread}Nothing is saved: {why}." }
   if @failure is some(reason) { return "{unread}Saving failed: {explain(reason)}." }

@@ -123,6 +123,48 @@ test "whichever step of a save fails, the damaged bytes are kept, and trying aga
   expect not keeper.has_failed() and next_game().0 == catalog_of(["Hut"])
 }
 
+test "a save that fails at any step isn't then mistaken for someone else's" {
+  _ = save_in_a_game(["Hut"])
+  (opened, _lock) = open()
+  var keeper = copy opened
+  for name in ["Barn", "Byre"] {
+    Fs.failing_changes = [each(0..8)]
+    keeper.save(catalog_of([name]))
+  }
+
+  Fs.failing_changes = []
+  keeper.save(catalog_of(["Mill"]))
+  expect keeper.warning() == "" and next_game().0 == catalog_of(["Mill"])
+}
+
+test "a disk error in the look before a save writes nothing, and the next try looks again" {
+  _ = save_in_a_game(["Hut"])
+  (opened, _lock) = open()
+  var keeper = copy opened
+  has_changed = each(true, false)
+  if has_changed {
+    Fs.write_file(file, save_format.encode(catalog_of(["Mill"])))
+  }
+
+  before = copy Fs.files
+  Disk.read_at_yielding.answer_next(:failed(each(FsError.other, :busy)))
+  keeper.save(catalog_of(["Barn"]))
+  expect keeper.warning() == "Saving failed: the disk gave an error." and Fs.files == before
+
+  keeper.save(keeper.latest)
+  expect next_game().0 == catalog_of([if has_changed { "Mill" } else { "Barn" }])
+}
+
+test "a backup that takes a damaged save's place isn't moved aside" {
+  Fs.write_file(file, "junk")
+  (opened, _lock) = open()
+  var keeper = copy opened
+  Fs.write_file(file, save_format.encode(catalog_of(["Barn"])))
+  keeper.save(catalog_of(["Hut"]))
+  expect keeper.warning() == "Nothing is saved: the save has changed."
+  expect Fs.files.keys() == [file] and next_game().0 == catalog_of(["Barn"])
+}
+
 // What the player may leave in place of the save, between two of a game's saves.
 type Meddling = same_save | earlier_save | backup | junk | nothing | pipe | folder
 

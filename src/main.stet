@@ -47,13 +47,17 @@ fn run_on_screen(edit game: Game) -> ui.Ending {
 pub fn main() -> u8 {
   _ = cli.read<Options>("laps") catch e { return cli.report(e) }
   (opened, _lock) = keeper.open()
+  could_save = opened.may_save()
   var game = Game { app: App(opened.latest), keeper: opened }
   ending = run_on_screen(edit game) catch e {
     return io.report(1, "laps: can't use the terminal: {e}")
   }
 
   if game.keeper.has_failed() { game.keeper.save(game.app.catalog) }
-  if game.keeper.has_failed() { io.print_error("laps: {game.keeper.warning()}") }
+
+  // Saving may have stopped too late for the screen to say so.
+  has_stopped = could_save and not game.keeper.may_save()
+  if has_stopped or game.keeper.has_failed() { io.print_error("laps: {game.keeper.warning()}") }
 
   match ending {
     :quit => 0
