@@ -1,4 +1,5 @@
 // These tests run whole games on a simulated machine, which keeps its disk between them.
+import io
 import extra/tui
 import server/scenarios { HostProcess, becomes_true, start_command, wait }
 import ./main
@@ -294,5 +295,81 @@ test "a save that's removed, or replaced by an exact copy, brings no warning" wi
     expect screen(game).lines()[0] == ""
     quit(game)
     expect next_games_houses() == ["Old", "A"]
+  })
+}
+
+fn delete_folder() {
+  scenarios.main_host()
+    .run_function(() => io.remove_tree("/home/pat/.local/share/laps") catch e { panic("{e}") })
+}
+
+// Moves the folder away, and puts a copy in its place.
+fn replace_folder() {
+  saved = saved_bytes()
+  scenarios.main_host()
+    .run_function(() => io.rename("/home/pat/.local/share/laps", "/home/pat/laps.bak") catch e {
+      panic("{e}")
+    })
+
+  scenarios.write_file(save_file, saved)
+}
+
+test "once the folder is replaced, a second game that starts there is the one that saves"
+    with scenarios {
+  set_time_limit(120s)
+  scenarios.run(main.main, autostart: false, settings: home, () => {
+    first = start_game()
+    add_house(first, "Old")
+    replace_folder()
+    second = start_game()
+    if each(true, false) {
+      add_house(second, "B")
+      quit(second)
+      add_house(first, "A")
+      expect screen(first).contains("Nothing is saved: the save has changed.")
+    } else {
+      add_house(first, "A")
+      expect screen(first).contains("Nothing is saved: another game is running.")
+      add_house(second, "B")
+      expect screen(second).lines()[0] == ""
+      quit(second)
+    }
+
+    quit(first)
+    expect next_games_houses() == ["Old", "B"]
+  })
+}
+
+test "a game that has saved in a replaced folder keeps a second game out of it" with scenarios {
+  set_time_limit(120s)
+  scenarios.run(main.main, autostart: false, settings: home, () => {
+    first = start_game()
+    add_house(first, "Old")
+    replace_folder()
+    add_house(first, "A")
+    second = start_game()
+    add_house(second, "B")
+    expect screen(second).contains("Nothing is saved: another game is running.")
+    expect screen(first).lines()[0] == ""
+    for game in [first, second] { quit(game) }
+    expect next_games_houses() == ["Old", "A"]
+  })
+}
+
+test "once the folder is deleted, a second game takes over, and the first says so" with scenarios {
+  set_time_limit(120s)
+  scenarios.run(main.main, autostart: false, settings: home, () => {
+    first = start_game()
+    add_house(first, "Old")
+    delete_folder()
+    add_house(first, "A")
+    expect screen(first).contains("Saving failed: the folder is gone.")
+    second = start_game()
+    wait(2s)
+    add_house(second, "B")
+    expect screen(first).contains("Nothing is saved: another game is running.")
+    expect screen(second).lines()[0] == ""
+    for game in each([first, second], [second, first]) { quit(game) }
+    expect next_games_houses() == ["B"]
   })
 }
