@@ -1,6 +1,7 @@
 import system { FakeDisk, FakeEnv }
 import ./plan { Plan }
 
+const save_folder = "/home/pat/.local/share/laps"
 const file = "/home/pat/.local/share/laps/houses"
 
 with Env = FakeEnv { vars: Map.of_pairs([("HOME", "/home/pat")]) },
@@ -68,7 +69,7 @@ test "a save that can't be read is left alone, for a later game" {
 }
 
 test "a named pipe is an unreadable save, and is left alone" {
-  io.make_folders("/home/pat/.local/share/laps")
+  io.make_folders(save_folder)
   file_details.make_pipe(file, 0o600)
   expect save_in_a_game(["Hut"])
     == "Couldn't read what was saved. Nothing is saved: it isn't an ordinary file."
@@ -204,6 +205,65 @@ test "whatever takes the save's place, only a game's own is written over" (steps
       kept_aside += 1
       expect Fs.files["{file}.damaged-{kept_aside}"] == "junk {i}".bytes
       expect keeper.warning().ends_with("It's kept as houses.damaged-{kept_aside}.")
+    }
+  }
+}
+
+type Seat = Int where 0 <= it <= 2
+
+// `play` starts a game at that seat, or has the one that's there save a house.
+type Step = play(Seat) | quit(Seat) | replace_folder | delete_folder | make_folder | delete_save
+
+// `own` and `has_stopped` are the test's account of the game.
+type Game { keeper: Keeper, lock: io.Lock?, own: List<u8>?, has_stopped: Bool }
+
+fn saved_bytes() -> List<u8>? { Fs.files.get(file).map(saved => copy saved) }
+
+test "whatever becomes of the folder, one game saves in it and the others say that they don't" (
+  steps: [Step; 30],
+) {
+  var games = List.filled_by(3, _ => List<Game>())  // A seat has one game, or none.
+  var owner: Seat? = none  // the open game that first came to the folder that's there now
+  for i, step in steps {
+    before = saved_bytes()
+    match step {
+      :play(seat) if games[seat].is_empty() => {
+        (keeper, lock) = open()
+        owner = owner else seat
+        expect (keeper.warning() == "") == (owner == seat)
+        games[seat].push(Game { keeper, lock, own: before, has_stopped: owner != seat })
+      }
+      :play(seat) => {
+        edit game = games[seat][0]
+        has_folder = io.exists(save_folder)
+        if has_folder and not game.has_stopped {
+          owner = owner else seat
+          game.has_stopped = owner != seat or (before is not none and before != game.own)
+        }
+
+        houses = catalog_of(["House {i}"])
+        game.keeper.save(houses)
+        if game.has_stopped {
+          expect game.keeper.warning().starts_with("Nothing is saved") and saved_bytes() == before
+          expect not game.keeper.has_failed()
+        } else if has_folder {
+          game.own = saved_bytes()
+          expect game.keeper.warning() == "" and game.own == save_format.encode(houses)
+        } else {
+          expect game.keeper.warning() == "Saving failed: the folder is gone."
+        }
+      }
+      :quit(seat) => {
+        games[seat].clear()
+        if owner == seat { owner = none }
+      }
+      :replace_folder | :delete_folder => {
+        io.remove_tree(save_folder)
+        if step is :replace_folder and before is some(saved) { Fs.write_file(file, saved) }
+        owner = none
+      }
+      :make_folder => io.make_folders(save_folder)
+      :delete_save => io.remove(file)
     }
   }
 }
