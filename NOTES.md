@@ -26,6 +26,7 @@ None.
 13. A skip leaves out a needed layer only on the one window or junction that I skipped.
 14. A game never destroys a save that it didn't read or write itself, and never stops saving without
     telling me.
+15. Only one game saves in the folder at a time, even if that's replaced or deleted.
 
 ## Other rules
 ### Printing
@@ -87,3 +88,6 @@ None.
 - A game that stopped saving, or whose last save failed, also says so on the terminal as it quits.
 - In a save from before mix could be ordered, each house that scored 100 is approved.
 - A second game shows what was saved when it started. It saves nothing even after the first quits.
+- A folder that's been replaced belongs to the first game that starts there or tries to save there.
+  That game keeps others out until it quits, even if it has stopped saving. One that finds the
+  folder taken saves nothing more.

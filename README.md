@@ -83,6 +83,10 @@ read or wrote:
 - A damaged one is kept aside, and the game saves its own houses.
 - A missing one is written again. If the folder is gone too, saving fails until that's back.
 
+Only one game saves in the folder at a time. If you replace or delete the folder and another game
+takes it over, the first says that it saves nothing, at the latest when it next has something to
+save.
+
 **A change that's made at the very moment of saving, between that look and the write, may go
 unnoticed and be lost.**
 
@@ -163,14 +167,13 @@ clock keeps that pace and stops for a pause.
 - The save's format loses nothing: it reads back as the same houses, scores and approvals. It's only
   tested that each change is saved at once, that the next game loads it, even after a kill, a power
   cut or a failing disk, and that a save from before mix could be ordered keeps its approvals.
-- A game saves only if it locked the save's folder when it started. That the lock keeps a second
-  game from saving is only tested.
+- Before each save, a game checks its lock or takes a new one. It's only tested that this lock is on
+  the folder that's there now, and that it keeps a second game from saving.
 - A game writes the file only if it has just found it missing, found the very bytes that it read or
   wrote itself, or moved it aside. It moves only a file that it has just found damaged. It's only
   tested that no damaged file is lost in that step, and that a pipe counts as unreadable.
 - A game that starts on an unreadable save, or that has stopped saving, never saves again. Then, or
   after a failed save, it always has a warning. Showing that, and its wording, are only tested.
-- A game takes the lock only when it starts, so **quit before you move or delete the folder.**
 
 It's only tested that every built-in house can be printed with no flaw and no waste, by a scripted
 lap for each, and that no drawing crashes the game. Any index or sum that the compiler couldn't
@@ -186,7 +189,7 @@ pass when a house is looked up or a score is worked out.
 | plan, houses | Floor plans. houses.tests has a flawless lap for each. |
 | board, design, editor | Drawing a house, checking it, and naming it |
 | catalog | The built-in houses, the player's own, and their best scores |
-| keeper, save_format | The save file. restarts.tests plays one game after another. |
+| keeper, save_format, folder_lock | The save file. restarts.tests plays one game after another. |
 | elevation, report | Which side views to show, and the score |
 | app, view, main | The state of the interface, its keys, and the terminal |
 | menu_screen, board_screen, job_screen, report_screen | The four screens |

@@ -4,10 +4,10 @@ import io
 import settings
 import system { FsError }
 import ./catalog { Catalog }
+import ./folder_lock
 import ./save_format
 
-// A game that has just been stopped may take a moment to let go of the folder.
-const lock_wait = 200ms
+const other_game = "another game is running"
 
 // Only the game that holds the folder's lock, and has read what's there, is given the folder.
 type Access = folder(Path) | refused(why: Text)
@@ -24,27 +24,28 @@ pub type Keeper {
   tried: List<u8>? = none,   // a later one whose write failed, but may have reached the disk
 }
 
-// Loads what was saved. The caller has to hold the lock for as long as it uses the Keeper.
-pub fn open() -> (Keeper, io.Lock?) {
-  claim if result.0.access is :folder(_) {
-    result.1 is not none and result.0.found is not :unreadable
+// Loads what was saved. The caller has to keep the same FolderLock for as long as it uses the
+// Keeper.
+pub fn open() -> Keeper {
+  claim if result.may_save() {
+    folder_lock.hold returned _ and result.found is not :unreadable
   }
 
   folder = (settings.path("HOME/.local/share/laps") catch _ { none })
-    else return (Keeper { access: :refused("HOME isn't set") }, none)
+    else return Keeper { access: :refused("HOME isn't set") }
 
   // The lock comes first, so that no other game can save between this one's read and its saves.
-  lock = lock_folder(folder) catch e {
-    why = if e.reason is :busy { "another game is running" } else { explain(e.reason) }
-    return (Keeper { ..load(folder), access: :refused(why) }, none)
+  lock_folder(folder) catch e {
+    why = if e.reason is :busy { other_game } else { explain(e.reason) }
+    return Keeper { ..load(folder), access: :refused(why) }
   }
 
-  (load(folder), lock)
+  load(folder)
 }
 
-fn lock_folder(folder: Path) -> io.Lock {
+fn lock_folder(folder: Path) {
   io.make_folders(folder)
-  io.lock("{folder}/", lock_wait)
+  folder_lock.hold(folder)
 }
 
 fn load(folder: Path) -> Keeper {
@@ -81,6 +82,10 @@ pub fn Keeper.save(edit self, houses: Catalog) {
   claim if @access is :refused(_) { io.save never called and move_aside never called }
   claim if old @access is :refused(_) { @access is :refused(_) }
 
+  // It reads the save, and changes anything, only with the lock on the folder that's there now.
+  claim before read_save(_) { folder_lock.hold returned _ }
+  claim before io.save(_, _, _) { folder_lock.hold returned _ }
+
   // It writes only where it has just found nothing, or its own save, or has moved a file aside.
   claim before io.save(_, _, _) {
     move_aside returned _
@@ -108,7 +113,7 @@ pub fn Keeper.save(edit self, houses: Catalog) {
   :folder(folder) = copy @access else return
   @failure = none
   {
-    @check_save(folder)
+    @check_folder(folder)
     if not @may_save() { return }
     if @found is :damaged { @found = move_aside(folder) }
     contents = save_format.encode(houses)
@@ -120,8 +125,13 @@ pub fn Keeper.save(edit self, houses: Catalog) {
   }
 }
 
-// Looks at what a save would replace, and gives up the folder if that has to stay.
-fn Keeper.check_save(edit self, folder: Path) {
+// Gives up the folder if another game has taken it over, or if what's saved there has to stay.
+fn Keeper.check_folder(edit self, folder: Path) {
+  folder_lock.hold(folder) catch io.Error { reason: :busy, .. } {
+    @access = :refused(other_game)
+    return
+  }
+
   saved = read_save(folder) catch e {
     // These don't show that the file has changed, so they fail this try alone.
     if e.reason is :other | :busy | :too_many | :changed | :canceled { fail e }

@@ -1,4 +1,5 @@
 import system { FakeDisk, FakeEnv }
+import ./folder_lock { FolderLock, LockHolder }
 import ./plan { Plan }
 
 const save_folder = "/home/pat/.local/share/laps"
@@ -13,17 +14,29 @@ fn catalog_of(names: [Str]) -> Catalog {
   houses
 }
 
+// Each game has its own lock, which it lets go of when it's dropped.
+type Game { keeper: Keeper, lock: LockHolder }
+
+fn start_game() -> Game {
+  var lock = LockHolder()
+  keeper = with FolderLock = edit lock { open() }
+  Game { keeper, lock }
+}
+
+fn Game.save(edit self, houses: Catalog) {
+  with FolderLock = edit @lock { @keeper.save(houses) }
+}
+
 // Starts a game, saves these houses in it, and returns its warning.
 fn save_in_a_game(names: [Str]) -> Text {
-  (opened, _lock) = open()
-  var keeper = copy opened
-  keeper.save(catalog_of(names))
-  keeper.warning()
+  var game = start_game()
+  game.save(catalog_of(names))
+  game.keeper.warning()
 }
 
 fn next_game() -> (Catalog, Text) {
-  (keeper, _lock) = open()
-  (keeper.latest, keeper.warning())
+  game = start_game()
+  (game.keeper.latest, game.keeper.warning())
 }
 
 test "the first game starts with the built-in houses, and the next finds what it saved" {
@@ -34,16 +47,15 @@ test "the first game starts with the built-in houses, and the next finds what it
 
 test "a save that fails says so and leaves the last one, and the warning ends with a good save" {
   _ = save_in_a_game(["Hut"])
-  (opened, _lock) = open()
-  var keeper = copy opened
+  var game = start_game()
   Fs.free_bytes = 0
-  keeper.save(catalog_of(["Hut", "Barn"]))
-  expect keeper.has_failed() and keeper.warning() == "Saving failed: the disk is full."
+  game.save(catalog_of(["Hut", "Barn"]))
+  expect game.keeper.has_failed() and game.keeper.warning() == "Saving failed: the disk is full."
   expect next_game().0 == catalog_of(["Hut"])
 
   Fs.free_bytes = 1_000_000
-  keeper.save(keeper.latest)
-  expect not keeper.has_failed() and keeper.warning() == ""
+  game.save(game.keeper.latest)
+  expect not game.keeper.has_failed() and game.keeper.warning() == ""
   expect next_game().0 == catalog_of(["Hut", "Barn"])
 }
 
@@ -78,19 +90,18 @@ test "a named pipe is an unreadable save, and is left alone" {
 
 test "a second game reads the save, but writes nothing, even after the first has ended" {
   _ = save_in_a_game(["Hut"])
-  (_, first_lock) = open()
-  (opened, _lock) = open()
-  var second = copy opened
-  expect second.latest == catalog_of(["Hut"])
-  _ = take first_lock
+  first = start_game()
+  var second = start_game()
+  expect second.keeper.latest == catalog_of(["Hut"])
+  _ = take first
   second.save(catalog_of(["Barn"]))
-  expect second.warning() == "Nothing is saved: another game is running."
+  expect second.keeper.warning() == "Nothing is saved: another game is running."
   expect next_game() == (catalog_of(["Hut"]), "")
 }
 
 test "a second game doesn't move a damaged save, and both of its warnings fit on the screen" {
   Fs.write_file(file, "junk")
-  (_, _first_lock) = open()
+  _first = start_game()
   warning = save_in_a_game(["Hut"])
   expect warning == "Couldn't read what was saved. Nothing is saved: another game is running."
   expect warning.size < 79 and Fs.files.keys() == [file] and Fs.files[file] == "junk".bytes
@@ -112,36 +123,33 @@ test "wherever the power fails in a save, the old houses or the new ones are the
 
 test "whichever step of a save fails, the damaged bytes are kept, and trying again works" {
   Fs.write_file(file, "junk")
-  (opened, _lock) = open()
-  var keeper = copy opened
+  var game = start_game()
   Fs.failing_changes = [each(0..12)]
   for _ in 0..2 {
-    keeper.save(catalog_of(["Hut"]))
+    game.save(catalog_of(["Hut"]))
     expect Fs.files.values().any(saved => saved == "junk".bytes)
-    if not keeper.has_failed() { break }
+    if not game.keeper.has_failed() { break }
   }
 
-  expect not keeper.has_failed() and next_game().0 == catalog_of(["Hut"])
+  expect not game.keeper.has_failed() and next_game().0 == catalog_of(["Hut"])
 }
 
 test "a save that fails at any step isn't then mistaken for someone else's" {
   _ = save_in_a_game(["Hut"])
-  (opened, _lock) = open()
-  var keeper = copy opened
+  var game = start_game()
   for name in ["Barn", "Byre"] {
     Fs.failing_changes = [each(0..8)]
-    keeper.save(catalog_of([name]))
+    game.save(catalog_of([name]))
   }
 
   Fs.failing_changes = []
-  keeper.save(catalog_of(["Mill"]))
-  expect keeper.warning() == "" and next_game().0 == catalog_of(["Mill"])
+  game.save(catalog_of(["Mill"]))
+  expect game.keeper.warning() == "" and next_game().0 == catalog_of(["Mill"])
 }
 
 test "a disk error in the look before a save writes nothing, and the next try looks again" {
   _ = save_in_a_game(["Hut"])
-  (opened, _lock) = open()
-  var keeper = copy opened
+  var game = start_game()
   has_changed = each(true, false)
   if has_changed {
     Fs.write_file(file, save_format.encode(catalog_of(["Mill"])))
@@ -149,20 +157,19 @@ test "a disk error in the look before a save writes nothing, and the next try lo
 
   before = copy Fs.files
   Disk.read_at_yielding.answer_next(:failed(each(FsError.other, :busy)))
-  keeper.save(catalog_of(["Barn"]))
-  expect keeper.warning() == "Saving failed: the disk gave an error." and Fs.files == before
+  game.save(catalog_of(["Barn"]))
+  expect game.keeper.warning() == "Saving failed: the disk gave an error." and Fs.files == before
 
-  keeper.save(keeper.latest)
+  game.save(game.keeper.latest)
   expect next_game().0 == catalog_of([if has_changed { "Mill" } else { "Barn" }])
 }
 
 test "a backup that takes a damaged save's place isn't moved aside" {
   Fs.write_file(file, "junk")
-  (opened, _lock) = open()
-  var keeper = copy opened
+  var game = start_game()
   Fs.write_file(file, save_format.encode(catalog_of(["Barn"])))
-  keeper.save(catalog_of(["Hut"]))
-  expect keeper.warning() == "Nothing is saved: the save has changed."
+  game.save(catalog_of(["Hut"]))
+  expect game.keeper.warning() == "Nothing is saved: the save has changed."
   expect Fs.files.keys() == [file] and next_game().0 == catalog_of(["Barn"])
 }
 
@@ -174,8 +181,7 @@ test "whatever takes the save's place, only a game's own is written over" (steps
   var earlier = copy Fs.files[file]
   _ = save_in_a_game(["Old"])
   var own = copy Fs.files[file]
-  (opened, _lock) = open()
-  var keeper = copy opened, has_stopped = false, kept_aside = 0
+  var game = start_game(), has_stopped = false, kept_aside = 0
   for i, step in steps {
     io.remove(file)
     match step {
@@ -190,10 +196,11 @@ test "whatever takes the save's place, only a game's own is written over" (steps
 
     before = (copy Fs.files, io.stat(file))
     houses = catalog_of(["House {i}"])
-    keeper.save(houses)
+    game.save(houses)
     if step is :earlier_save | :backup | :pipe | :folder { has_stopped = true }
-    expect keeper.warning().contains("Nothing is saved") == has_stopped and not keeper.has_failed()
-    expect keeper.warning().size < 79
+    expect game.keeper.warning().contains("Nothing is saved") == has_stopped
+      and not game.keeper.has_failed()
+    expect game.keeper.warning().size < 79
     if has_stopped {
       expect (Fs.files, io.stat(file)) == before
       continue
@@ -204,7 +211,7 @@ test "whatever takes the save's place, only a game's own is written over" (steps
     if step is :junk {
       kept_aside += 1
       expect Fs.files["{file}.damaged-{kept_aside}"] == "junk {i}".bytes
-      expect keeper.warning().ends_with("It's kept as houses.damaged-{kept_aside}.")
+      expect game.keeper.warning().ends_with("It's kept as houses.damaged-{kept_aside}.")
     }
   }
 }
@@ -215,46 +222,47 @@ type Seat = Int where 0 <= it <= 2
 type Step = play(Seat) | quit(Seat) | replace_folder | delete_folder | make_folder | delete_save
 
 // `own` and `has_stopped` are the test's account of the game.
-type Game { keeper: Keeper, lock: io.Lock?, own: List<u8>?, has_stopped: Bool }
+type Player { game: Game, own: List<u8>?, has_stopped: Bool }
 
 fn saved_bytes() -> List<u8>? { Fs.files.get(file).map(saved => copy saved) }
 
 test "whatever becomes of the folder, one game saves in it and the others say that they don't" (
   steps: [Step; 30],
 ) {
-  var games = List.filled_by(3, _ => List<Game>())  // A seat has one game, or none.
+  var seats = List.filled_by(3, _ => List<Player>())  // A seat has one game, or none.
   var owner: Seat? = none  // the open game that first came to the folder that's there now
   for i, step in steps {
     before = saved_bytes()
     match step {
-      :play(seat) if games[seat].is_empty() => {
-        (keeper, lock) = open()
+      :play(seat) if seats[seat].is_empty() => {
+        game = start_game()
         owner = owner else seat
-        expect (keeper.warning() == "") == (owner == seat)
-        games[seat].push(Game { keeper, lock, own: before, has_stopped: owner != seat })
+        expect (game.keeper.warning() == "") == (owner == seat)
+        seats[seat].push(Player { game, own: before, has_stopped: owner != seat })
       }
       :play(seat) => {
-        edit game = games[seat][0]
+        edit player = seats[seat][0]
         has_folder = io.exists(save_folder)
-        if has_folder and not game.has_stopped {
+        if has_folder and not player.has_stopped {
           owner = owner else seat
-          game.has_stopped = owner != seat or (before is not none and before != game.own)
+          player.has_stopped = owner != seat or (before is not none and before != player.own)
         }
 
         houses = catalog_of(["House {i}"])
-        game.keeper.save(houses)
-        if game.has_stopped {
-          expect game.keeper.warning().starts_with("Nothing is saved") and saved_bytes() == before
-          expect not game.keeper.has_failed()
+        player.game.save(houses)
+        if player.has_stopped {
+          expect player.game.keeper.warning().starts_with("Nothing is saved")
+            and saved_bytes() == before
+          expect not player.game.keeper.has_failed()
         } else if has_folder {
-          game.own = saved_bytes()
-          expect game.keeper.warning() == "" and game.own == save_format.encode(houses)
+          player.own = saved_bytes()
+          expect player.game.keeper.warning() == "" and player.own == save_format.encode(houses)
         } else {
-          expect game.keeper.warning() == "Saving failed: the folder is gone."
+          expect player.game.keeper.warning() == "Saving failed: the folder is gone."
         }
       }
       :quit(seat) => {
-        games[seat].clear()
+        seats[seat].clear()
         if owner == seat { owner = none }
       }
       :replace_folder | :delete_folder => {

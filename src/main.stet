@@ -7,6 +7,7 @@ import screen_io { ScreenIo }
 import terminal
 import extra/term_ui as ui
 import ./app { App }
+import ./folder_lock { FolderLock, LockHolder }
 import ./keeper { Keeper }
 import ./view
 
@@ -44,9 +45,8 @@ fn run_on_screen(edit game: Game) -> ui.Ending {
   ending
 }
 
-pub fn main() -> u8 {
-  _ = cli.read<Options>("laps") catch e { return cli.report(e) }
-  (opened, _lock) = keeper.open()
+fn play() -> u8 {
+  opened = keeper.open()
   could_save = opened.may_save()
   var game = Game { app: App(opened.latest), keeper: opened }
   ending = run_on_screen(edit game) catch e {
@@ -63,4 +63,9 @@ pub fn main() -> u8 {
     :quit => 0
     :interrupted => 130  // as a shell reports Ctrl-C
   }
+}
+
+pub fn main() -> u8 {
+  _ = cli.read<Options>("laps") catch e { return cli.report(e) }
+  with FolderLock = LockHolder() { play() }
 }

@@ -9,6 +9,7 @@ import settings
 import tasks
 import extra/tui
 
+const save_folder: Path = ".local/share/laps"
 const save_file: Path = ".local/share/laps/houses"
 
 // Plays the program's output on `screen`, which is a terminal emulator, until that shows `text`.
@@ -105,9 +106,30 @@ fn play_beside_a_pipe(is_there_at_start: Bool) {
   if io.stat(save_file)?.kind != :pipe { panic("the pipe is gone") }
 }
 
+// A real disk may give a new folder the number of one that was just deleted.
+fn lose_the_folder_to_a_second_game() {
+  io.remove(save_file)
+  first = start()
+  terminal = Exec.stream(first, :input) else panic("it has no terminal")
+  var screen = tui.Pane.new(80, 24, 0)
+  wait_for(terminal, edit screen, "► Garden shed")
+  io.remove_tree(save_folder)
+
+  second = start()
+  second_terminal = Exec.stream(second, :input) else panic("it has no terminal")
+  var second_screen = tui.Pane.new(80, 24, 0)
+  wait_for(second_terminal, edit second_screen, "► Garden shed")
+  terminal.add("n lll\rA\r".bytes)
+  wait_for(terminal, edit screen, "Nothing is saved: another game is running.")
+  quit(first, terminal)
+  quit(second, second_terminal)
+  if io.exists(save_file) { panic("the first game saved") }
+}
+
 fn main() {
   print_a_wall_and_quit()
   draw_twenty_full_boards()
   find_the_last_house()
   for is_there_at_start in [true, false] { play_beside_a_pipe(is_there_at_start) }
+  lose_the_folder_to_a_second_game()
 }
