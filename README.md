@@ -169,11 +169,12 @@ clock keeps that pace and stops for a pause.
   cut or a failing disk, and that a save from before mix could be ordered keeps its approvals.
 - Before each save, a game checks its lock or takes a new one. It's only tested that this lock is on
   the folder that's there now, and that it keeps a second game from saving.
-- A game writes the file only if it has just found it missing, found the very bytes that it read or
-  wrote itself, or moved it aside. It moves only a file that it has just found damaged. It's only
-  tested that no damaged file is lost in that step, and that a pipe counts as unreadable.
-- A game that starts on an unreadable save, or that has stopped saving, never saves again. Then, or
-  after a failed save, it always has a warning. Showing that, and its wording, are only tested.
+- A game writes the file only if it has just found it missing, found bytes that it has itself read
+  or tried to write, or moved it aside. It moves only a file that it has just found damaged. It's
+  only tested that no damaged file is lost in that step, and that its own earlier saves stay.
+- A game that has stopped saving, or never began, saves nothing more. Then, or after a failed save,
+  it always has a warning. It's only tested that an unreadable save or a pipe stops it, and that the
+  screen shows the warning.
 
 It's only tested that every built-in house can be printed with no flaw and no waste, by a scripted
 lap for each, and that no drawing crashes the game. Any index or sum that the compiler couldn't

@@ -31,6 +31,12 @@ pub fn open() -> Keeper {
     folder_lock.hold returned _ and result.found is not :unreadable
   }
 
+  // The only save that it starts with as its own is one that it has read.
+  claim result.tried is none
+  claim if result.known is some(own) {
+    any read_save returned saved { saved == own }
+  }
+
   folder = (settings.path("HOME/.local/share/laps") catch _ { none })
     else return Keeper { access: :refused("HOME isn't set") }
 
@@ -49,11 +55,6 @@ fn lock_folder(folder: Path) {
 }
 
 fn load(folder: Path) -> Keeper {
-  claim result.tried is none
-  claim if result.known is some(own) {
-    any read_save returned saved { saved == own }
-  }
-
   known = read_save(folder) catch e {
     // It may be perfectly good, so it's left for a later game to read.
     return Keeper { access: :refused(explain(e.reason)), found: :unreadable }
@@ -66,10 +67,12 @@ fn load(folder: Path) -> Keeper {
 
 // Returns none if there's no save.
 fn read_save(folder: Path) -> List<u8>? {
-  file_details.open_regular_file("{folder}/houses")
-      .read_all() catch io.Error { reason: :missing, .. } {
-    none
+  file = file_details.open_regular_file("{folder}/houses") catch e {
+    if e.reason is :missing { return none }
+    fail e
   }
+
+  file.read_all()
 }
 
 pub fn Keeper.may_save(self) -> Bool { @access is :folder(_) }
