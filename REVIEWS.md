@@ -1,5 +1,9 @@
 # Reviews
 
+The three bugs below have been fixed. So have the overwritten backup, the skip through a thick wall
+and the house that passed with no roof. On the other questions, the owner has decided that the game
+stays as it is.
+
 ## 2027-01-09, at e849034
 
 I found two bugs, both in saving, and none in printing, ordering, drawing or scoring. The last
