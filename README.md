@@ -87,8 +87,8 @@ Only one game saves in the folder at a time. If you replace or delete the folder
 takes it over, the first says that it saves nothing, at the latest when it next has something to
 save.
 
-**A change that's made at the very moment of saving, between that look and the write, may go
-unnoticed and be lost.**
+**A change that's made at the very moment of saving, between the game's look at the file and its
+write, may go unnoticed and be lost.**
 
 ## What's proved
 
@@ -171,7 +171,8 @@ clock keeps that pace and stops for a pause.
   the folder that's there now, and that it keeps a second game from saving.
 - A game writes the file only if it has just found it missing, found bytes that it has itself read
   or tried to write, or moved it aside. It moves only a file that it has just found damaged. It's
-  only tested that no damaged file is lost in that step, and that its own earlier saves stay.
+  only tested that no damaged file is lost in that step, and that one of its own earlier saves
+  stays if you put it back.
 - A game that has stopped saving, or never began, saves nothing more. Then, or after a failed save,
   it always has a warning. It's only tested that an unreadable save or a pipe stops it, and that the
   screen shows the warning.
