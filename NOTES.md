@@ -1,71 +1,58 @@
 # Notes
 
-## Open questions
-None.
-
 ## Rules that must always hold
 1. A layer has a weak seam exactly when I came back to that same cell too late, counted to the tick.
 2. A wall slumps when the weight above one of its layers exceeds that layer's strength, and at no
    other time.
 3. Every litre that I pump ends up as wall or as waste, and I can't pump more than I was given.
-   Wall, waste and the mix that's left always add up to the starting mix plus what I ordered.
+   Wall, waste and the mix that's left always add up to the starting mix plus what I ordered. An
+   order adds exactly 20 litres, and doesn't touch the clock, the nozzle, the walls or the hose.
 4. The hose clogs only if I pause the flow for too long, and then it always does. Opening the flow
    and shutting it again before anything is pumped doesn't end a pause.
-5. When the plan shows a cell as ready, printing on it does no damage, then or in the next
+5. A skip leaves out a needed layer only on the one window or junction that I skipped.
+6. When the plan shows a cell as ready, printing on it does no damage, then or in the next
    3 seconds.
-6. Whatever I draw, the game never crashes, and the side views show every slump and every seam,
+7. Whatever I draw, the game never crashes, and the side views show every slump and every seam,
    even in an inside wall.
-7. Every built-in house can be printed without a flaw from the mix that comes with it.
-8. A house of my own is approved exactly when that very plan has been printed without a flaw, from
-   the mix that comes with it. Only prints of that house since its plan last changed count.
-9. However the game stops, what was saved is there next time. What's damaged or unreadable is never
-   destroyed.
-10. An order adds exactly 20 litres. It doesn't touch the clock, the nozzle, the walls or the hose.
-11. A job in which I order nothing plays exactly as it would if there were no orders.
-12. An unfinished house never passes.
-13. A skip leaves out a needed layer only on the one window or junction that I skipped.
-14. A game never destroys a save that it didn't read or write itself, and never stops saving without
+8. An unfinished house never passes.
+9. Every built-in house can be printed without a flaw from the mix that comes with it.
+10. A house of my own is approved exactly when that very plan has been printed without a flaw, from
+    the mix that comes with it. Only prints of that house since its plan last changed count.
+11. However the game stops, what was saved is there next time. A game never destroys a save that's
+    damaged or unreadable, or that it didn't read or write itself, and it never stops saving without
     telling me.
-15. Only one game saves in the folder at a time, even if that's replaced or deleted.
+12. Only one game saves in the folder at a time, even if that's replaced or deleted.
 
 ## Other rules
 ### Printing
-- When the walls are up, the rest of the mix is never pumped, so it's neither wall nor waste.
-- A slumped layer is wall, and not waste. It bulges to half its height, and weighs the same.
-- Waste costs no star, so a house can be "Flawless" with all of its spare mix spilled.
-- "Cell ahead" judges the cell as it is now, and not as it will be when the nozzle gets there.
+- The clock waits for the first move, and stops while the window is too small. A job runs on while
+  the terminal takes no output.
+- A layer is printed as the nozzle enters a cell, so the starting corner gets its first at the end
+  of a lap.
+- A slumped layer is wall, and counts toward the wall's six. It bulges to half its height, weighs
+  the same, and doesn't slump again.
 - Only the latest turn is remembered, and it's forgotten when the nozzle stops.
 - With the flow shut, a turn waits for a wall up to four cells ahead. If there's none, the nozzle
   leaves the wall at once. It never leaves the rectangle around the house.
-- A cell that could take a layer is shown as drying, and not ready, for its last 3 seconds.
-- "Cell ahead" is the cell that the nozzle will enter next, so it follows a turn that's waiting.
 - A flow that's opened before the hose clogs, and stays open, always saves it, even if the next
   litre comes after the 60th tick.
 - A purge leaves the flow as it was, so a hose that stays shut clogs again.
-- The clock waits for the first move. It stops during a pause, and while the window is too small.
-- A layer is printed as the nozzle enters a cell, so the starting corner gets its first at the end
-  of a lap.
-- A slumped layer doesn't slump again, and still counts toward the wall's six.
 - A second x calls a skip off, unless the nozzle is already crossing. Space ends a crossing.
-- Past what it skipped, a skip judges a window cell by cell, so it opens the flow on the first cell
-  that needs a layer. That goes for the skipped window too, if the nozzle turns back to it.
-- A skip that stops at a dead end keeps the flow shut, so the hose clogs.
-- The latest mishap's message stays for 3 seconds. After a spill, it calls for x only if x can skip
-  that cell.
+- A skip that has left its window and turns back treats it as any other window. One that stops at a
+  dead end keeps the flow shut, so the hose clogs.
+
+### The job screen and the report
+- "Cell ahead" is the cell that the nozzle will enter next, so it follows a turn that's waiting. It
+  judges that cell as it is now, and not as it will be when the nozzle gets there.
+- The mix bar shows what's left as a share of the starting mix plus what's been ordered.
+- The latest mishap's message stays for 3 seconds of the job's clock, and so does the refusal of a
+  fourth order. The refusal has a row of its own, so it hides no other message.
+- After a spill, the message calls for x only if x can skip that cell.
+- When the walls are up, the rest of the mix is never pumped, so it's neither wall nor waste.
 - A house gets one star for a score of 60, two for 90 and three for 100, and a roof only if no layer
-  is missing.
+  is missing. Waste and orders cost no score and no star.
 - An unfinished house that scores 90 or more is told "Unfinished, so it can't pass." It keeps its
   score and its stars.
-
-### Ordering mix
-- Every job, a retry included, starts with the house's usual mix and three orders.
-- An order doesn't start the clock or end a pause, and can't bring back a job whose mix has run out.
-- The mix bar shows what's left as a share of the starting mix plus what's been ordered.
-- Why a fourth order was refused stays for 3 seconds of the job's clock. It has a row of its own, so
-  it hides no other message.
-- Ordering costs no score and no star.
-- An order that's never pumped doesn't stand in the way of approval. A flawless print that pumped
-  more than the house's usual mix scores 100, and the house stays a draft.
 
 ### Drawing and the menu
 - A house opens at the top left of the board, wherever it was drawn.
@@ -77,17 +64,15 @@ None.
 - After a house is deleted, the menu chooses the next one, or the one before if it was the last.
 
 ### Keeping
-- A save that fails is tried again every second, and on quitting. But a game that couldn't make or
-  lock the folder when it started saves nothing.
-- A damaged save is moved aside when there's first something new to save, and saving goes on. One
-  that can't be read at all, or isn't an ordinary file, stays where it is, and that game saves
-  nothing.
+- A save that fails is tried again every second, and on quitting. That includes one whose look at
+  the file was spoiled by a passing disk error.
+- A game that couldn't make or lock the folder when it started saves nothing. So a second game shows
+  what was saved when it started, and saves nothing even after the first quits.
+- A game that stopped saving after it started, or whose last save failed, also says so on the
+  terminal as it quits.
 - A save counts as a game's own only if it has the very bytes that the game last read or wrote, or
   last tried to write. So an earlier save of that same game stays, as any backup does.
-- If a passing disk error spoils the look before a save, that's a failed save, and is tried again.
-- A game that stopped saving, or whose last save failed, also says so on the terminal as it quits.
-- In a save from before mix could be ordered, each house that scored 100 is approved.
-- A second game shows what was saved when it started. It saves nothing even after the first quits.
+- A save that's a link out of its folder is unreadable.
 - A folder that's been replaced belongs to the first game that starts there or tries to save there.
-  That game keeps others out until it quits, even if it has stopped saving. One that finds the
-  folder taken saves nothing more.
+  That game keeps others out until it quits, even if it has stopped saving.
+- In a save from before mix could be ordered, each house that scored 100 is approved.
