@@ -373,3 +373,83 @@ test "once the folder is deleted, a second game takes over, and the first says s
     expect next_games_houses() == ["B"]
   })
 }
+
+// Returns all that a game that has ended wrote after it put the terminal back.
+fn parting_words(game: HostProcess) -> Text {
+  (_, rest) = game.terminal_output().cut_text("\x1b[?1049l")
+  var pane = tui.Pane.new(80, 24, 0)
+  _ = pane.push((rest else panic("it didn't put the terminal back")).bytes)
+  pane.frame(0).text().trim()
+}
+
+test "a second game's warning has its own row on each screen, and it quits quietly" with scenarios {
+  set_time_limit(120s)
+  scenarios.run(main.main, autostart: false, settings: home, () => {
+    warning = " Nothing is saved: another game is running."
+    _first = start_game()
+    second = start_game()
+    expect screen(second).lines()[0] == warning
+    for (keys, title) in [("n", "Drawing board"), ("\r", "Tick")] {
+      press(second, keys, title)
+      expect screen(second).lines()[20] == warning
+      press(second, "\x1b", "► Garden shed")
+    }
+
+    print_to_the_end(second, 30s)
+    expect screen(second).lines()[20] == warning
+    expect screen(second).lines()[21] == " The mix ran out. Condemned. Call it a sculpture."
+    quit(second)
+    expect parting_words(second) == ""
+  })
+}
+
+test "what's in the way of the save or its folder is named, and left alone" with scenarios {
+  set_time_limit(120s)
+  scenarios.run(main.main, autostart: false, settings: home, () => {
+    (path, obstacle) = each(("{save_file}/note", "folder"), ("/home/pat/.local/share/laps", "file"))
+    scenarios.write_file(path, "mine")
+    game = start_game()
+    expect screen(game).lines()[0]
+      == " Couldn't read what was saved. Nothing is saved: a {obstacle} is in the way."
+    add_house(game, "A")
+    quit(game)
+    expect scenarios.read_file(path) == "mine"
+    expect scenarios.main_host().edit_disk(disk => disk.files.keys()) == [path]
+  })
+}
+
+fn move_folder(from: Path, to: Path) {
+  scenarios.main_host().run_function(() => io.rename(from, to) catch e { panic("{e}") })
+}
+
+test "saving fails while the folder is away, and goes on by itself once it's back" with scenarios {
+  set_time_limit(120s)
+  scenarios.run(main.main, autostart: false, settings: home, () => {
+    game = start_game()
+    add_house(game, "Old")
+    move_folder("/home/pat/.local/share/laps", "/home/pat/laps.bak")
+    add_house(game, "A")
+    expect screen(game).lines()[0] == " Saving failed: the folder is gone."
+    move_folder("/home/pat/laps.bak", "/home/pat/.local/share/laps")
+    expect becomes_true(2s, () => screen(game).lines()[0] == "")
+    kill(game)
+    expect next_games_houses() == ["Old", "A"]
+  })
+}
+
+test "a game whose folder is deleted says so as it quits, and doesn't make another" with scenarios {
+  set_time_limit(120s)
+  scenarios.run(main.main, autostart: false, settings: home, () => {
+    game = start_game()
+    add_house(game, "Old")
+    delete_folder()
+    add_house(game, "A")
+    quit(game)
+    expect parting_words(game) == "laps: Saving failed: the folder is gone."
+    expect not scenarios.main_host().run_function(() => has_folder())
+  })
+}
+
+fn has_folder() -> Bool {
+  io.exists("/home/pat/.local/share/laps") catch e { panic("{e}") }
+}

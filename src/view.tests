@@ -1154,3 +1154,55 @@ test "a shed with a window beside its door can be printed with no flaw and no wa
   expect player.look().contains("The walls are up") and player.app.job.now == 1260
   expect player.reads("Sound", "100% ★★★") and player.reads("Waste", "0 L")
 }
+
+// Returns whether the text begins at this row and column, which count from 1.
+fn Player.shows_at(edit self, row: Int, column: Int, text: Str) -> Bool {
+  @look().lines()[row - 1].char_list()[column - 1..].first_items(text.char_count())
+    == text.char_list()
+}
+
+test "in a larger window, the game is centered" {
+  var player = Player { session: ui.Session.new((100, 30)) }
+  expect player.shows_at(17, 14, "► Garden shed")
+  player.press("\r")
+  expect player.shows_at(4, 12, "Garden shed") and player.shows_at(4, 71, "Tick")
+  expect player.shows_at(25, 12, "Set off") and player.shows_at(27, 12, "←↑↓→ go")
+}
+
+test "the gauges follow a skip that begins with the flow shut, through a pause" {
+  var player = at_the_shed()
+  player.press(" x")
+  expect player.reads("Flow", "SHUT to skip")
+  player.press(right)
+  player.wait(22)
+  expect player.reads("Tick", "22") and player.reads("Flow", "skipping")
+  expect player.reads("Hose", "stiffening") and player.reads("Wall", "0 of 160 L")
+
+  player.press("p")
+  expect player.look().contains("Paused.")
+  player.press(right)
+  player.wait(10)
+  expect player.reads("Tick", "32") and player.reads("Flow", "open")
+  expect player.reads("Hose", "clear") and player.reads("Wall", "1 of 160 L")
+}
+
+test "a seam is reported with its ticks and the limit" {
+  var player = at_the_shed()
+  player.press(right)
+  player.wait_unseen(346)
+  player.press(left)
+  player.wait(4)
+  expect player.reads("Tick", "350")
+  expect player.look().lines()[21] == " Weak seam! Back after 310 ticks, and 300 is the limit."
+}
+
+test "a name that's too long for its field shows its end, beside the refusal" {
+  var player = at_the_board("####")
+  player.press("\rabcdefghijklmnopqrstuvwx")
+  expect player.look().lines()[21] == " Name: abcdefghijklmnopqrstuvwx_"
+  player.press("y")
+  expect player.look().lines()[21] == " Name: …cdefghijklmnopqrstuvwxy_"
+  player.press("\r")
+  expect player.look().lines()[21]
+    == " Name: …cdefghijklmnopqrstuvwxy_  A name can't have more than 16 characters."
+}
