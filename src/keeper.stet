@@ -12,24 +12,34 @@ const other_game = "another game is running"
 // Only the game that holds the folder's lock, and has read what's there, is given the folder.
 type Access = folder(Path) | refused(why: Text)
 
-// What was found in the folder. A damaged file is moved aside before anything takes its place.
-type Found = good | unreadable | damaged | moved_aside(number: Int)
+// What's in the save's place on the disk.
+type Found =
+  | missing
+  | own(saved: List<u8>)                    // what this game last read, wrote or tried to write
+  | good(saved: List<u8>, houses: Catalog)  // any other save that reads back
+  | damaged
+  | unreadable(reason: FsError)
+
+// A game looks at the save as it starts, and again each time that it has something to save.
+type Occasion = starting | saving
+
+// What a game that has something to save does with what it found.
+type Fate = write_over | move_aside | leave_alone
 
 pub type Keeper {
   pub readonly latest: Catalog = Catalog.new(),  // what was loaded, or last given to `save`
   access: Access,
-  found: Found = :good,
-  failure: FsError? = none,  // why `latest` isn't on the disk
-  known: List<u8>? = none,   // the good save that this game last read or wrote
-  tried: List<u8>? = none,   // a later one whose write failed, but may have reached the disk
+  is_save_bad: Bool = false,   // what's on the disk was last seen to be damaged or unreadable
+  kept_aside_as: Int? = none,  // the number that the latest damaged save was given
+  failure: FsError? = none,    // why `latest` isn't on the disk
+  known: List<u8>? = none,     // the good save that this game last read or wrote
+  tried: List<u8>? = none,     // a later one whose write failed, but may have reached the disk
 }
 
 // Loads what was saved. The caller has to keep the same FolderLock for as long as it uses the
 // Keeper.
 pub fn open() -> Keeper {
-  claim if result.may_save() {
-    folder_lock.hold returned _ and result.found is not :unreadable
-  }
+  claim if result.may_save() { folder_lock.hold returned _ and read_save returned _ }
 
   // The only save that it starts with as its own is one that it has read.
   claim result.tried is none
@@ -55,14 +65,56 @@ fn lock_folder(folder: Path) {
 }
 
 fn load(folder: Path) -> Keeper {
-  known = read_save(folder) catch e {
-    // It may be perfectly good, so it's left for a later game to read.
-    return Keeper { access: :refused(explain(e.reason)), found: :unreadable }
+  var keeper = Keeper { access: :folder(folder) }
+  _ = keeper.react_to(keeper.look_in(folder), :starting)
+  keeper
+}
+
+fn Keeper.look_in(self, folder: Path) -> Found {
+  contents = read_save(folder) catch e { return :unreadable(e.reason) }
+  saved = contents else return :missing
+  if saved == @known or saved == @tried { return :own(saved) }
+  houses = save_format.decode(saved) else return :damaged
+  :good(saved, houses)
+}
+
+// What each kind of save leads to.
+fn Keeper.react_to(edit self, take found: Found, occasion: Occasion) -> Fate {
+  // A passing error doesn't show that the file has changed, so it fails this try alone.
+  if occasion is :saving and found is :unreadable(reason) and is_passing(reason) {
+    @failure = reason
+    return :leave_alone
   }
 
-  saved = known else return Keeper { access: :folder(folder) }
-  latest = save_format.decode(saved) else return Keeper { access: :folder(folder), found: :damaged }
-  Keeper { latest, access: :folder(folder), known }
+  @is_save_bad = found is :damaged | :unreadable(_)
+  match (take found, occasion) {
+    (:missing, _) => :write_over
+    (:own(saved), _) => {
+      @known = saved
+      :write_over
+    }
+    (:good(saved, houses), :starting) => {
+      (@known, @latest) = (saved, houses)
+      :write_over
+    }
+    (:good(_, _), :saving) => {
+      @access = :refused("the save has changed")
+      :leave_alone
+    }
+    (:damaged, _) => {
+      @kept_aside_as = none
+      :move_aside
+    }
+    // It may be perfectly good, so it's left for a later game to read.
+    (:unreadable(reason), _) => {
+      @access = :refused(explain(reason))
+      :leave_alone
+    }
+  }
+}
+
+fn is_passing(reason: FsError) -> Bool {
+  reason is :other | :busy | :too_many | :changed | :canceled
 }
 
 // Returns none if there's no save.
@@ -108,17 +160,25 @@ pub fn Keeper.save(edit self, houses: Catalog) {
 
   // It reports no failure only if it has written these houses.
   claim if @access is :folder(_) and @failure is none { io.save returned _ }
-  claim before io.save(_, contents, _) {
-    if save_format.decode(contents) returns read_back { read_back == houses }
-  }
+
+  // What it writes reads back as these houses, since `encode` claims that.
+  claim before io.save(_, contents, _) { contents == save_format.encode(houses) }
 
   @latest = houses
   :folder(folder) = copy @access else return
   @failure = none
   {
-    @check_folder(folder)
-    if not @may_save() { return }
-    if @found is :damaged { @found = move_aside(folder) }
+    folder_lock.hold(folder) catch io.Error { reason: :busy, .. } {
+      @access = :refused(other_game)
+      return
+    }
+
+    match @react_to(@look_in(folder), :saving) {
+      :leave_alone => return
+      :move_aside => (@kept_aside_as, @is_save_bad) = (move_aside(folder), false)
+      :write_over => {}
+    }
+
     contents = save_format.encode(houses)
     @tried = contents
     io.save("{folder}/houses", contents)
@@ -128,44 +188,19 @@ pub fn Keeper.save(edit self, houses: Catalog) {
   }
 }
 
-// Gives up the folder if another game has taken it over, or if what's saved there has to stay.
-fn Keeper.check_folder(edit self, folder: Path) {
-  folder_lock.hold(folder) catch io.Error { reason: :busy, .. } {
-    @access = :refused(other_game)
-    return
-  }
-
-  saved = read_save(folder) catch e {
-    // These don't show that the file has changed, so they fail this try alone.
-    if e.reason is :other | :busy | :too_many | :changed | :canceled { fail e }
-    (@access, @found) = (:refused(explain(e.reason)), :unreadable)
-    return
-  }
-
-  if @found is :damaged { @found = :good }  // The player may have mended or removed it.
-  contents = saved else return
-  if saved == @known or saved == @tried {
-    @known = saved
-  } else if save_format.decode(contents) is none {
-    @found = :damaged
-  } else {
-    @access = :refused("the save has changed")
-  }
-}
-
-// Takes the first free number, so that it never replaces an earlier damaged file.
-fn move_aside(folder: Path) -> Found {
+// Takes the first free number, so that it never replaces an earlier damaged file, and returns it.
+// Returns none if the player has just moved the file.
+fn move_aside(folder: Path) -> Int? {
   var number = 1
   loop {
     io.rename_new("{folder}/houses", "{folder}/houses.damaged-{number}") catch e {
-      // The player has just moved it.
-      if e.reason is :missing { return :good }
+      if e.reason is :missing { return none }
       if e.reason is not :exists { fail e }
       number += 1
       continue
     }
 
-    return :moved_aside(number)
+    return number
   }
 }
 
@@ -174,14 +209,12 @@ pub fn Keeper.warning(self) -> Text {
   // A game that isn't saving always says so.
   claim if not @may_save() or @has_failed() { not result.is_empty() }
 
-  unread = if @found is :good { "" } else { "Couldn't read what was saved. " }
+  was_unread = @is_save_bad or @kept_aside_as is not none
+  unread = if was_unread { "Couldn't read what was saved. " } else { "" }
   if @access is :refused(why) { return "{unread}Nothing is saved: {why}." }
   if @failure is some(reason) { return "{unread}Saving failed: {explain(reason)}." }
-  match @found {
-    :good | :unreadable => unread
-    :damaged => "{unread}It's damaged, and will be kept aside."
-    :moved_aside(number) => "{unread}It's kept as houses.damaged-{number}."
-  }
+  if @kept_aside_as is some(number) { return "{unread}It's kept as houses.damaged-{number}." }
+  if @is_save_bad { "{unread}It's damaged, and will be kept aside." } else { "" }
 }
 
 table explain(reason: FsError) -> Text {

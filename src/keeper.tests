@@ -173,6 +173,25 @@ test "a backup that takes a damaged save's place isn't moved aside" {
   expect Fs.files.keys() == [file] and next_game().0 == catalog_of(["Barn"])
 }
 
+test "the warning about a damaged save ends if it's removed, but stays once it's kept aside" {
+  Fs.write_file(file, "junk")
+  var game = start_game()
+  io.remove(file)
+  game.save(catalog_of(["Hut"]))
+  expect game.keeper.warning() == ""
+
+  Fs.write_file(file, "junk")
+  for name in ["Barn", "Byre"] {
+    game.save(catalog_of([name]))
+    expect game.keeper.warning() == "Couldn't read what was saved. It's kept as houses.damaged-1."
+  }
+
+  Fs.write_file(file, save_format.encode(catalog_of(["Mill"])))
+  game.save(catalog_of(["Hut"]))
+  expect game.keeper.warning()
+    == "Couldn't read what was saved. Nothing is saved: the save has changed."
+}
+
 // What the player may leave in place of the save, between two of a game's saves.
 type Meddling = same_save | earlier_save | backup | junk | nothing | pipe | folder
 
