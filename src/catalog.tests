@@ -5,10 +5,14 @@ const row: Design = Plan("##WD##")
 
 fn Catalog.names(self) -> List<Text> { List.filled_by(@size(), place => @name(place)) }
 
-fn with_blocks(names: [Str]) -> Catalog {
+// Unless it's given one plan for them all, each house is a row of four walls, and then a window for
+// each house before it, up to ten.
+pub fn catalog_of(names: [Str], plan: Design? = none) -> Catalog {
   var houses = Catalog.new()
-  for name in names {
-    houses.add(name, block) catch _ { panic("a name was refused") }
+  for i, name in names {
+    houses.add(name, plan else Plan("####" + "W".repeat(i % 11))) catch _ {
+      panic("a name was refused")
+    }
   }
 
   houses
@@ -37,7 +41,7 @@ const flawless = printed_block(45)
 const slumped = printed_block(0)
 
 test "the player's houses follow the built-in five, oldest first" {
-  houses = with_blocks(["Zoo", "Arch"])
+  houses = catalog_of(["Zoo", "Arch"], block)
   expect houses.names()
     == ["Garden shed", "Studio", "Cottage", "Bungalow", "Farmhouse", "Zoo", "Arch"]
   expect houses.plan(4) == BuiltIn.farmhouse.plan() and houses.plan(5) == block
@@ -53,19 +57,19 @@ test "a name has 1 to 16 characters, and differs from every other, ignoring case
     ("hut", :taken),
   )
 
-  var houses = with_blocks(["Hut", "Barn"])
+  var houses = catalog_of(["Hut", "Barn"], block)
   expect houses.add(name, row) fails why
   expect houses.change(6, name, row) fails why
-  expect houses == with_blocks(["Hut", "Barn"])
+  expect houses == catalog_of(["Hut", "Barn"], block)
 }
 
 test "outer spaces are dropped before a name is measured" {
-  expect with_blocks(["Garden shed 2", "  sixteen  letters ", "?"]).names()[5..]
+  expect catalog_of(["Garden shed 2", "  sixteen  letters ", "?"], block).names()[5..]
     == ["Garden shed 2", "sixteen  letters", "?"]
 }
 
 test "a house is a draft until it scores 100, and a worse try doesn't take that away" {
-  var houses = with_blocks(["Hut"])
+  var houses = catalog_of(["Hut"], block)
   houses.record(5, slumped)
   expect houses.best(5) == 16 and not houses.is_approved(5)
   houses.record(5, flawless)
@@ -76,14 +80,14 @@ test "a house is a draft until it scores 100, and a worse try doesn't take that 
 test "a flawless print approves a house only if it pumped no more than the usual mix" {
   // The block has 24 litres of wall, and 3 to spare.
   (waste, is_approved) = each((0, true), (3, true), (4, false), (23, false))
-  var houses = with_blocks(["Hut"])
+  var houses = catalog_of(["Hut"], block)
   houses.record(5, printed_block(45, orders: each(1, 3), waste: waste))
   expect houses.best(5) == 100 and houses.is_approved(5) == is_approved
 }
 
 test "a draft that scored 100 on ordered mix can still be approved, and then stays so" {
   topped_up = printed_block(45, orders: 1, waste: 4)
-  var houses = with_blocks(["Hut"])
+  var houses = catalog_of(["Hut"], block)
   houses.record(5, topped_up)
   houses.record(5, slumped)
   houses.change(5, "Barn", block)
@@ -94,7 +98,7 @@ test "a draft that scored 100 on ordered mix can still be approved, and then sta
 }
 
 test "a new name keeps the score, but a new plan clears it for good" {
-  var houses = with_blocks(["Hut"])
+  var houses = catalog_of(["Hut"], block)
   houses.record(5, flawless)
   houses.change(5, each("Hut", "HUT", "Barn"), block)
   expect houses.is_approved(5)
@@ -105,13 +109,13 @@ test "a new name keeps the score, but a new plan clears it for good" {
 }
 
 test "a score stays with its own house when another is deleted or has the same plan" {
-  var houses = with_blocks(["A", "B", "C"])
+  var houses = catalog_of(["A", "B", "C"], block)
   houses.record(6, flawless)
   houses.delete(5)
   expect houses.names()[5..] == ["B", "C"] and houses.best(5) == 100 and houses.best(6) is none
   houses.delete(5)
   houses.add("B", block)
-  expect houses == with_blocks(["C", "B"])
+  expect houses == catalog_of(["C", "B"], block)
 }
 
 test "there's room for 20 houses" {

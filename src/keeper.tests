@@ -1,18 +1,12 @@
 import system { FakeDisk, FakeEnv }
+import ./catalog { catalog_of }
 import ./folder_lock { FolderLock, LockHolder }
-import ./plan { Plan }
 
 const save_folder = "/home/pat/.local/share/laps"
 const file = "/home/pat/.local/share/laps/houses"
 
 with Env = FakeEnv { vars: Map.of_pairs([("HOME", "/home/pat")]) },
   Fs, Disk, FileInfo, FileControl = FakeDisk.new()
-
-fn catalog_of(names: [Str]) -> Catalog {
-  var houses = Catalog.new()
-  for name in names { houses.add(name, Plan("####")) }
-  houses
-}
 
 // Each game has its own lock, which it lets go of when it's dropped.
 type Game { keeper: Keeper, lock: LockHolder }

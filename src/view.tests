@@ -1,10 +1,10 @@
 // A Session runs the view with no terminal.
 import random
 import extra/tui { Color }
-import ./catalog { Catalog }
+import ./catalog { Catalog, catalog_of }
 import ./concrete { Layer, Stack }
 import ./houses { BuiltIn }
-import ./plan { Plan, Spot, Tile }
+import ./plan { Spot, Tile }
 
 type Player { app: App = App.new(), session: ui.Session = ui.Session.new((80, 24)) }
 
@@ -40,16 +40,12 @@ fn Player.reads(edit self, label: Str, value: Str) -> Bool {
   @look().lines().any(line => line.ends_with(label + value.pad_start(19 - label.size)))
 }
 
-fn at_the_shed() -> Player {
-  var player = Player {}
-  player.press("\r")
-  player
-}
-
 const up = "\x1b[A"
 const down = "\x1b[B"
 const right = "\x1b[C"
 const left = "\x1b[D"
+const escape = "\x1b"
+const backspace = "\x7f"
 
 fn at_house(house: BuiltIn) -> Player {
   var player = Player {}
@@ -65,7 +61,7 @@ fn Player.wait_unseen(edit self, ticks: Int) {
 }
 
 test "the screen shows the plan and the keys" {
-  var player = at_the_shed()
+  var player = at_house(:shed)
   screen = player.look()
   expect screen.contains("Garden shed") and screen.contains("door") and screen.contains("q quit")
 }
@@ -76,7 +72,7 @@ test "a window that's too small says so" {
 }
 
 test "the clock waits for the first move, and then ticks 20 times a second" {
-  var player = at_the_shed()
+  var player = at_house(:shed)
   player.wait(10)
   expect player.reads("Tick", "0")
   player.press(each(right, "l", "L"))
@@ -87,7 +83,7 @@ test "the clock waits for the first move, and then ticks 20 times a second" {
 }
 
 test "the clock stops while the game is paused or the window is too small" {
-  var player = at_the_shed()
+  var player = at_house(:shed)
   player.press(right + "p")
   player.wait(10)
   player.press("p")
@@ -99,13 +95,13 @@ test "the clock stops while the game is paused or the window is too small" {
 }
 
 test "the flow and the speed have keys" {
-  var player = at_the_shed()
+  var player = at_house(:shed)
   player.press(" ccz")
   expect player.reads("Flow", "SHUT") and player.reads("Speed", "4 of 5")
 }
 
 test "a slump is reported with its ticks, and r starts again" {
-  var player = at_the_shed()
+  var player = at_house(:shed)
   player.press(down)
   player.wait(15)
   player.press(up)
@@ -116,7 +112,7 @@ test "a slump is reported with its ticks, and r starts again" {
 }
 
 test "a mishap's message stays for 3 seconds" {
-  var player = at_the_shed()
+  var player = at_house(:shed)
   player.press("zz" + up)
   player.wait(11)
   player.press(right)
@@ -127,7 +123,7 @@ test "a mishap's message stays for 3 seconds" {
 }
 
 test "the hose warns before it clogs" {
-  var player = at_the_shed()
+  var player = at_house(:shed)
   player.press(" " + right)
   player.wait(59)
   expect player.reads("Hose", "stiffening")
@@ -136,13 +132,13 @@ test "the hose warns before it clogs" {
 }
 
 test "x arms a skip, which shows on the nozzle" {
-  var player = at_the_shed()
+  var player = at_house(:shed)
   player.press("x")
   expect player.reads("Flow", "will skip") and player.look().contains("╚xx╝")
 }
 
 test "a spill on the floor doesn't call for x, which can't skip the floor" {
-  var player = at_the_shed()
+  var player = at_house(:shed)
   player.press(right)
   player.wait(10)
   player.press(" " + down)
@@ -188,7 +184,7 @@ test "on any kind of cell, a spill calls for x exactly when x would have saved i
 }
 
 test "when the mix runs out, the side views show the damage" {
-  var player = at_the_shed()
+  var player = at_house(:shed)
   player.press(down)
   player.wait(15)
   player.press(up)
@@ -211,7 +207,7 @@ test "the menu goes round the houses, and Esc comes back to it" {
   var player = Player {}
   player.press(up + "\r")
   expect player.look().starts_with(" Farmhouse") and player.reads("Waste", "0 L")
-  player.press("\x1b")
+  player.press(escape)
   expect player.look().contains("► Farmhouse")
   player.press(down)
   expect player.look().contains("► Garden shed")
@@ -219,15 +215,9 @@ test "the menu goes round the houses, and Esc comes back to it" {
 
 test "six good laps earn three stars, which a worse try doesn't take away" {
   set_time_limit(120s)
-  var player = at_the_shed()
+  var player = at_house(:shed)
   player.press("z")
-  for _ in 0..6 {
-    for (key, cells) in [(right, 9), (down, 6), (left, 9), (up, 6)] {
-      player.press(key)
-      player.wait(7 * cells)
-    }
-  }
-
+  for _ in 0..6 { player.lap(speed: 2, (edit driver) => driver.wait(1)) }
   expect player.look().contains("The walls are up. Flawless.")
   expect player.reads("Wall", "160 L") and player.reads("Waste", "20 L")
   player.press("rcc" + right)
@@ -241,14 +231,13 @@ test "a score of 0 is shown beside its own house, and no other" {
   var player = at_house(:cottage)
   player.press(up)
   player.wait_unseen(2000)
-  player.press("\x1b")
+  player.press(escape)
   expect player.look().contains("Cottage          ☆☆☆ 0%") and player.look().count("%") == 1
 }
 
 test "any keys leave a screen that can be drawn" (house: u8, choices: [u8; 40]) {
   set_time_limit(120s)
-  var player = Player {}
-  player.press(down.repeat(Int(house % 5)) + "\r")
+  var player = at_house(BuiltIn.all[house % 5])
   for choice in choices {
     events = player.session.active_events()
     player.session.send_event(events[choice % events.size])
@@ -266,7 +255,7 @@ test "any keys leave a screen that can be drawn" (house: u8, choices: [u8; 40]) 
 }
 
 test "a sill that's half printed can be told from a wall, since a skip would stop for it" {
-  var player = at_the_shed()
+  var player = at_house(:shed)
   player.press(right)
   player.wait(35)
   expect player.look().contains(" 1   1 □ 1 □ 1 ") and player.look().contains("□ sill")
@@ -320,21 +309,18 @@ fn Player.check_plan(edit self) -> Size {
 
 test "at every tick of five laps, the green cells are those that are safe to print on" {
   set_time_limit(120s)
-  var player = at_the_shed()
+  var player = at_house(:shed)
 
   // At the higher speed, the nozzle comes back to cells that have only just hardened. From
   // its fourth lap on, it's back before any of them has.
-  (gear_key, ticks_per_cell, green_laps) = each(("z", 7, 5), ("c", 4, 3))
+  (gear_key, speed, green_laps) = each(("z", 2, 5), ("c", 4, 3))
   player.press(gear_key)
   for lap in 0..5 {
     var greens = 0
-    for (key, cells) in [(right, 9), (down, 6), (left, 9), (up, 6)] {
-      player.press(key)
-      for _ in 0..ticks_per_cell * cells {
-        player.wait_unseen(1)
-        greens += player.check_plan()
-      }
-    }
+    player.lap(speed, (edit driver) => {
+      driver.wait_unseen(1)
+      greens += driver.check_plan()
+    })
 
     expect (greens > 0) == (lap < green_laps)
   }
@@ -354,7 +340,7 @@ test "however a house is steered, the green cells are those that are safe to pri
 }
 
 test "the gauge is about the cell that the nozzle will enter, even if a turn is waiting" {
-  var player = at_the_shed()
+  var player = at_house(:shed)
   for (key, ticks) in [(right, 45), (down, 30), (left, 45), (up, 30), (right, 10)] {
     player.press(key)
     player.wait(ticks)
@@ -459,8 +445,6 @@ test "the arrow keys reach views that show every layer of every wall, inside or 
   // The shed alone has no inside wall. In the others, the cuts had both kinds of flaw to show.
   expect house is :shed or (cut_layers.contains("s") and cut_layers.contains("c"))
 }
-
-const escape = "\x1b"
 
 // Moves from the top left of the board to a cell, and marks it with the pen that has this key.
 fn Player.mark(edit self, x: Int, y: Int, pen: Str) {
@@ -594,8 +578,6 @@ test "in a window that's too small, q quits, but asks first if it would lose a d
   expect player.session.has_quit()
 }
 
-const backspace = "\x7f"
-
 // Checks the drawing, and saves it under this name in place of any that's offered.
 fn Player.save_as(edit self, name: Str) { @press("\r" + backspace.repeat(16) + name + "\r") }
 
@@ -611,12 +593,36 @@ fn Player.print_laps(edit self, speed: Int) {
   @drive_laps(speed)
 }
 
-fn Player.drive_laps(edit self, speed: Int) {
-  for _ in 0..6 {
-    for (key, cells) in [(right, 9), (down, 6), (left, 9), (up, 6)] {
-      @press(key)
-      @wait_unseen(cells * if speed == 2 { 7 } else { 5 })
-    }
+// Drives once clockwise round a house of 10 cells by 7, setting off with `first_key` from the
+// corner where that wall begins. It presses x too before each wall that `skip_before` has the key
+// for.
+fn Player.lap(
+  edit self,
+  speed: Int,
+  first_key: Str = right,
+  skip_before: [Str] = [],
+  pass_tick: fn(edit Player),
+) {
+  walls = [(right, 9), (down, 6), (left, 9), (up, 6)]
+  first = walls.find_where(((key, _)) => key == first_key) else panic("that isn't an arrow")
+  for i in first..first + 4 {
+    (key, cells) = walls[i % 4]
+    if @app.stage is :finished { return }
+    @press(if skip_before.has(key) { "x" + key } else { key })
+    for _ in 0..cells * [11, 7, 5, 4, 3][speed - 1] { pass_tick(edit self) }
+  }
+}
+
+// Drives laps without drawing them.
+fn Player.drive_laps(
+  edit self,
+  speed: Int,
+  count: Int = 6,
+  first_key: Str = right,
+  skip_before: [Str] = [],
+) {
+  for _ in 0..count {
+    @lap(speed, first_key, skip_before, (edit driver) => driver.wait_unseen(1))
   }
 }
 
@@ -633,13 +639,13 @@ test "a saved house is sixth on the menu, and is a draft until it scores 100" {
   expect player.look().lines()[12].ends_with(" " + "█".repeat(20))
   expect (player.app.job.plan.width, player.app.job.plan.depth) == (10, 7)
 
-  player.print_laps(3)
+  player.print_laps(speed: 3)
   expect player.look().starts_with(" Square, from the south") and player.app.job.now == 900
   expect player.reads("Slumps", "30") and player.reads("Weak seams", "0")
   player.press(escape)
   expect player.chosen() == "Square ★☆☆ 83% draft"
 
-  player.print_laps(2)
+  player.print_laps(speed: 2)
   expect player.app.job.now == 1260 and player.reads("Waste", "0 L")
   player.press(escape)
   expect player.chosen() == "Square ★★★ 100% approved"
@@ -647,7 +653,7 @@ test "a saved house is sixth on the menu, and is a draft until it scores 100" {
 
 test "an approval outlasts a new name and an undone change, but not a saved one" {
   var player = with_square()
-  player.print_laps(2)
+  player.print_laps(speed: 2)
   player.press(escape)
   player.press("e\r")
   expect player.look().contains("Name: Square_")
@@ -665,7 +671,7 @@ test "an approval outlasts a new name and an undone change, but not a saved one"
 
 test "the same plan at another place on the board is still approved" {
   var player = with_square()
-  player.print_laps(2)
+  player.print_laps(speed: 2)
   player.press(escape)
   lap = " " + "l".repeat(9) + "j".repeat(6) + "h".repeat(9) + "k".repeat(6) + " "
   player.press("e4" + lap + "1lllljj" + lap)
@@ -744,7 +750,7 @@ test "Backspace erases, whichever byte the terminal sends for it" {
 
 test "a copy is a new draft with no score, and the built-in house keeps its own" {
   var player = Player {}
-  player.print_laps(2)
+  player.print_laps(speed: 2)
   player.press(escape)
   player.press("e\r")
   expect player.look().contains("Name: _")
@@ -756,15 +762,9 @@ test "a copy is a new draft with no score, and the built-in house keeps its own"
   expect player.chosen() == "Garden shed ★★★ 100%"
 }
 
-// Each house is a row of four walls, and then a window for each house before it, up to ten.
-fn with_houses(names: [Text]) -> Player {
-  var houses = Catalog.new()
-  for i, name in names { houses.add(name, Plan("####" + "W".repeat(i % 11))) }
-  Player { app: App(houses) }
-}
-
 fn with_twenty_houses() -> Player {
-  with_houses(List.filled_by(20, i => "House number {101 + i}"))
+  names = List.filled_by(20, i => "House number {101 + i}")
+  Player { app: App(catalog_of(names.map(name => name[..]))) }
 }
 
 // Lets the mix run out, which brings up the report.
@@ -774,7 +774,7 @@ fn Player.print_to_the_end(edit self) {
 }
 
 test "d deletes one of your own houses after a y, and each score stays with its house" {
-  var player = with_houses(["A", "B", "C"])
+  var player = Player { app: App(catalog_of(["A", "B", "C"])) }
   player.press(up + up)
   player.print_to_the_end()
   player.press(escape)
@@ -798,7 +798,7 @@ test "d deletes one of your own houses after a y, and each score stays with its 
 }
 
 test "d doesn't delete a built-in house, or its score" {
-  var player = with_houses(["A"])
+  var player = Player { app: App(catalog_of(["A"])) }
   player.press(down.repeat(each(0..5)))
   player.print_to_the_end()
   player.press(escape)
@@ -912,7 +912,7 @@ test "any keys on the menu and the board leave each score with the plan that ear
     backspace,
   ]
   var player = with_square()
-  player.print_laps(2)
+  player.print_laps(speed: 2)
   approved = copy player.app.job.plan
   player.press(escape)
   for choice in choices {
@@ -927,7 +927,7 @@ test "any keys on the menu and the board leave each score with the plan that ear
 const refusal = "Refused: a job has only 3 orders, and you've used them."
 
 test "m orders 20 litres without starting the clock, and a fourth order is refused" {
-  var player = at_the_shed()
+  var player = at_house(:shed)
   expect player.reads("Orders left", "3") and player.look().contains("m order 20 L more")
   player.press(each("m", "M"))
   player.wait(10)
@@ -947,7 +947,7 @@ test "m orders 20 litres without starting the clock, and a fourth order is refus
 }
 
 test "a refusal stays for 3 seconds of the clock, and hides no other message" {
-  var player = at_the_shed()
+  var player = at_house(:shed)
   player.press("mmm " + right)
   player.wait_unseen(65)
   player.press("m")
@@ -964,7 +964,7 @@ test "a refusal stays for 3 seconds of the clock, and hides no other message" {
 }
 
 test "the mix bar shows what's left of all that the job has been given" {
-  var player = at_the_shed()
+  var player = at_house(:shed)
   player.press(right)
   player.wait_unseen(5 * 92)
 
@@ -993,7 +993,7 @@ test "the report says that nothing was ordered, and m does nothing there" {
 }
 
 test "an order doesn't end a pause, and the job then runs on to a score that counts" {
-  var player = at_the_shed()
+  var player = at_house(:shed)
   player.press(right)
   player.wait_unseen(915)
   player.press("p")
@@ -1012,7 +1012,7 @@ test "an order doesn't end a pause, and the job then runs on to a score that cou
 }
 
 test "orders neither put off a clog nor change a purge" {
-  var player = at_the_shed()
+  var player = at_house(:shed)
   player.press(" " + right)
   player.wait(30)
   player.press("m")
@@ -1037,13 +1037,7 @@ fn after_three_purges(keys: Str) -> Player {
   player.wait_unseen(300)
   expect player.reads("Mix", "177 L")
   player.press(keys + " ")
-  for _ in 0..6 {
-    for (key, cells) in [(down, 6), (left, 9), (up, 6), (right, 9)] {
-      if player.app.stage is :printing { player.press(key) }
-      player.wait_unseen(5 * cells)
-    }
-  }
-
+  player.drive_laps(speed: 3, first_key: down)
   player
 }
 
@@ -1070,14 +1064,14 @@ test "a 100 that took ordered mix is the square's best, but the menu says why it
   var player = with_square()
   player.press("\rzm" + up)
   player.wait_unseen(7 * waste)
-  player.drive_laps(2)
+  player.drive_laps(speed: 2)
   expect player.look().contains("Flawless") and player.reports(180, waste, 180 + waste, 20)
   player.press(escape)
   expect player.chosen() == "Square ★★★ 100% {status}"
   expect player.look().contains("Score 100 from the usual mix to get it approved.")
     == (status == "draft")
 
-  player.print_laps(2)
+  player.print_laps(speed: 2)
   player.press(escape)
   expect player.chosen() == "Square ★★★ 100% approved"
 }
@@ -1097,17 +1091,11 @@ test "m does nothing on the menu or the board, and is a letter in a name" {
 }
 
 test "a shed that runs out of mix with four layers to go can't pass" {
-  var player = at_the_shed()
+  var player = at_house(:shed)
   player.press(" " + right)
   player.wait_unseen(100)
   player.press(" z")
-  for _ in 0..6 {
-    for (key, cells) in [(down, 6), (left, 9), (up, 6), (right, 9)] {
-      if player.app.stage is :printing { player.press(key) }
-      player.wait_unseen(7 * cells)
-    }
-  }
-
+  player.drive_laps(speed: 2, first_key: down)
   expect player.app.job.now == 1318 and player.reads("Never printed", "4")
   expect player.reads("Sound", "97% ★★☆")
   expect player.look().lines()[21] == " The mix ran out. Unfinished, so it can't pass."
@@ -1123,13 +1111,13 @@ test "a finished house with one slump passes" {
   }
 
   player.press(" ")
-  player.drive_laps(2)
+  player.drive_laps(speed: 2)
   expect player.reads("Slumps", "1") and player.reads("Sound", "99% ★★☆")
   expect player.look().lines()[21] == " The walls are up. It passes, with a few remarks."
 }
 
 test "x leaves both cells of the shed's top window bare" {
-  var player = at_the_shed()
+  var player = at_house(:shed)
   player.press("x" + right)
   player.wait_unseen(45)
   expect player.reads("Wall", "7 of 160 L") and player.reads("Waste", "0 L")
@@ -1143,14 +1131,8 @@ test "a shed with a window beside its door can be printed with no flaw and no wa
   expect player.board().ends_with("\n##WDD#####")
   player.save_as("Mine")
   player.press("\rz")
-  for lap in 0..6 {
-    top = if lap < 2 { right } else { "x" + right }
-    for (keys, cells) in [(top, 9), (down, 6), ("x" + left, 9), (up, 6)] {
-      player.press(keys)
-      player.wait_unseen(7 * cells)
-    }
-  }
-
+  player.drive_laps(speed: 2, count: 2, skip_before: [left])
+  player.drive_laps(speed: 2, count: 4, skip_before: [right, left])
   expect player.look().contains("The walls are up") and player.app.job.now == 1260
   expect player.reads("Sound", "100% ★★★") and player.reads("Waste", "0 L")
 }
@@ -1170,7 +1152,7 @@ test "in a larger window, the game is centered" {
 }
 
 test "the gauges follow a skip that begins with the flow shut, through a pause" {
-  var player = at_the_shed()
+  var player = at_house(:shed)
   player.press(" x")
   expect player.reads("Flow", "SHUT to skip")
   player.press(right)
@@ -1187,7 +1169,7 @@ test "the gauges follow a skip that begins with the flow shut, through a pause" 
 }
 
 test "a seam is reported with its ticks and the limit" {
-  var player = at_the_shed()
+  var player = at_house(:shed)
   player.press(right)
   player.wait_unseen(346)
   player.press(left)
