@@ -1,63 +1,12 @@
-// A Session runs the view with no terminal.
 import random
 import extra/tui { Color }
 import ./catalog { Catalog, catalog_of }
 import ./concrete { Layer, Stack }
 import ./houses { BuiltIn }
 import ./plan { Spot, Tile }
-
-type Player { app: App = App.new(), session: ui.Session = ui.Session.new((80, 24)) }
-
-fn Player.frame(edit self) -> Frame {
-  edit app = @app
-  @session.render((edit provider) => with ui.View = edit provider { show(edit app) })
-}
-
-// Returns the text on the screen.
-fn Player.look(edit self) -> Text { @frame().text() }
-
-fn Player.press(edit self, keys: Str) {
-  _ = @look()
-  @session.send_keys(keys)
-  _ = @look()
-}
-
-// A real terminal's resize is drawn at once, before any more time passes.
-fn Player.resize(edit self, columns: Int, rows: Int) {
-  @session.resize((columns, rows))
-  _ = @look()
-}
-
-fn Player.wait(edit self, ticks: Int) {
-  for _ in 0..ticks {
-    @session.advance(50ms)
-    _ = @look()
-  }
-}
-
-// Returns whether the panel has this reading.
-fn Player.reads(edit self, label: Str, value: Str) -> Bool {
-  @look().lines().any(line => line.ends_with(label + value.pad_start(19 - label.size)))
-}
-
-const up = "\x1b[A"
-const down = "\x1b[B"
-const right = "\x1b[C"
-const left = "\x1b[D"
-const escape = "\x1b"
-const backspace = "\x7f"
-
-fn at_house(house: BuiltIn) -> Player {
-  var player = Player {}
-  player.press(down.repeat(Int(house)) + "\r")
-  player
-}
-
-// Ticks that aren't drawn are much quicker.
-fn Player.wait_unseen(edit self, ticks: Int) {
-  for _ in 0..ticks {
-    if @app.stage is :printing { @app.tick() }
-  }
+import ./playing {
+  Player, at_house, at_the_board, backspace, down, escape, left, letter_for, right, square, up,
+  with_square,
 }
 
 test "the screen shows the plan and the keys" {
@@ -163,7 +112,7 @@ test "on any kind of cell, a spill calls for x exactly when x would have saved i
   for house in BuiltIn.all {
     var player = at_house(house)
     player.press(right)
-    while player.app.stage is :printing {
+    while player.is_printing() {
       if rng.below(8) == 0 { player.app.steer(Direction.all[rng.below(4)]) }
       if rng.below(40) == 0 { player.app.toggle_flow() }
       if rng.below(80) == 0 { player.app.toggle_skip() }
@@ -171,7 +120,7 @@ test "on any kind of cell, a spill calls for x exactly when x would have saved i
       player.wait_unseen(1)
       spot = player.app.job.nozzle.spot
       has_spilled = player.app.job.waste > before.waste and spot != before.nozzle.spot
-      if has_spilled and player.app.stage is :printing {
+      if has_spilled and player.is_printing() {
         message = player.look().lines()[21]
         expect message.contains("Spilled")
         expect (spot, message.contains("Press x")) == (spot, would_skip_save(before))
@@ -333,9 +282,9 @@ test "however a house is steered, the green cells are those that are safe to pri
   set_time_limit(120s)
   var player = at_house(house)
   for (way, ticks) in moves {
-    player.press("{steering_keys(way).1}")
+    player.press(letter_for(way))
     player.wait_unseen(20 + ticks % 40)
-    if player.app.stage is :printing { _ = player.check_plan() }
+    if player.is_printing() { _ = player.check_plan() }
   }
 }
 
@@ -357,7 +306,7 @@ test "the gauge is about the cell that the nozzle will enter, even if a turn is 
 // well as seams.
 fn after_wandering(take player: Player, seed: u8 = 1) -> Player {
   var rng = random.new(seed)
-  while player.app.stage is not :finished {
+  while not player.has_finished() {
     here = player.app.job.nozzle
     ways = Direction.all.filter(way => player.app.job.plan.is_track(here.spot.toward(way)))
     onward = ways.filter(way => here.spot.toward(way).toward(here.heading else way) != here.spot)
@@ -446,60 +395,6 @@ test "the arrow keys reach views that show every layer of every wall, inside or 
   expect house is :shed or (cut_layers.contains("s") and cut_layers.contains("c"))
 }
 
-// Moves from the top left of the board to a cell, and marks it with the pen that has this key.
-fn Player.mark(edit self, x: Int, y: Int, pen: Str) {
-  @press("h".repeat(13) + "k".repeat(8) + "l".repeat(x) + "j".repeat(y) + pen + "  ")
-}
-
-// Draws a plan at the cursor, and leaves the cursor below it.
-fn Player.sketch(edit self, drawing: Str) {
-  for row in drawing.lines() {
-    for symbol in row.bytes {
-      @press("{1 + ("#WD.".find(symbol) else panic("a bad symbol"))}  l")
-    }
-
-    @press("h".repeat(min(row.size, 13)) + "j")
-  }
-}
-
-// Reads the board off the screen, as far as it's drawn on. The nozzle's start is an @.
-fn Player.board(edit self) -> Text {
-  lines = @look().lines().map(line => line.pad_end(80).char_list())
-  rows = List.filled_by(
-    9,
-    y => List
-      .filled_by(14, x => match lines[2 + 2 * y][2 + 4 * x] {
-        '█' => "#"
-        '·' => "."
-        symbol => "{symbol}"
-      })
-      .join(""),
-  )
-
-  rows.map(row => without_last_dots(row)).join("\n").trim_end()
-}
-
-fn without_last_dots(row: Str) -> Text {
-  row[..(row.bytes.find_last_where(symbol => symbol != '.') else -1) + 1]
-}
-
-fn at_the_board(drawing: Str = "") -> Player {
-  var player = Player {}
-  player.press("n")
-  player.sketch(drawing)
-  player
-}
-
-const square = "n"
-  + right
-  + right
-  + down
-  + " "
-  + right.repeat(9)
-  + down.repeat(6)
-  + left.repeat(9)
-  + up.repeat(6)
-
 test "n opens an empty board, which shows its keys, the pen and the litres" {
   var player = at_the_board()
   expect player.board() == "" and player.look().lines()[2].starts_with(" ┌· ┐ ·")
@@ -576,61 +471,6 @@ test "in a window that's too small, q quits, but asks first if it would lose a d
   expect player.look().contains("Discard") == asks and player.session.has_quit() != asks
   player.press("y")
   expect player.session.has_quit()
-}
-
-// Checks the drawing, and saves it under this name in place of any that's offered.
-fn Player.save_as(edit self, name: Str) { @press("\r" + backspace.repeat(16) + name + "\r") }
-
-// Returns the words of the menu's row for the chosen house.
-fn Player.chosen(edit self) -> Text {
-  row = @look().lines().first_where(line => line.starts_with("   ► ")) else return "no menu"
-  row.char_list().first_items(40)[5..].map(char => "{char}").join("").words().list().join(" ")
-}
-
-// Prints the chosen house, which is 10 cells by 7, in six clockwise laps at speed 2 or 3.
-fn Player.print_laps(edit self, speed: Int) {
-  @press(if speed == 2 { "\rz" } else { "\r" })
-  @drive_laps(speed)
-}
-
-// Drives once clockwise round a house of 10 cells by 7, setting off with `first_key` from the
-// corner where that wall begins. It presses x too before each wall that `skip_before` has the key
-// for.
-fn Player.lap(
-  edit self,
-  speed: Int,
-  first_key: Str = right,
-  skip_before: [Str] = [],
-  pass_tick: fn(edit Player),
-) {
-  walls = [(right, 9), (down, 6), (left, 9), (up, 6)]
-  first = walls.find_where(((key, _)) => key == first_key) else panic("that isn't an arrow")
-  for i in first..first + 4 {
-    (key, cells) = walls[i % 4]
-    if @app.stage is :finished { return }
-    @press(if skip_before.has(key) { "x" + key } else { key })
-    for _ in 0..cells * [11, 7, 5, 4, 3][speed - 1] { pass_tick(edit self) }
-  }
-}
-
-// Drives laps without drawing them.
-fn Player.drive_laps(
-  edit self,
-  speed: Int,
-  count: Int = 6,
-  first_key: Str = right,
-  skip_before: [Str] = [],
-) {
-  for _ in 0..count {
-    @lap(speed, first_key, skip_before, (edit driver) => driver.wait_unseen(1))
-  }
-}
-
-fn with_square() -> Player {
-  var player = Player {}
-  player.press(square)
-  player.save_as("Square")
-  player
 }
 
 test "a saved house is sixth on the menu, and is a draft until it scores 100" {
@@ -767,12 +607,6 @@ fn with_twenty_houses() -> Player {
   Player { app: App(catalog_of(names.map(name => name[..]))) }
 }
 
-// Lets the mix run out, which brings up the report.
-fn Player.print_to_the_end(edit self) {
-  @press("\r" + right)
-  @wait_unseen(2000)
-}
-
 test "d deletes one of your own houses after a y, and each score stays with its house" {
   var player = Player { app: App(catalog_of(["A", "B", "C"])) }
   player.press(up + up)
@@ -881,7 +715,7 @@ test "whatever is drawn in one stroke prints, and shows every layer" (
   var player = at_the_board()
   player.press("llllljjjj ")
   for (way, choice) in strokes {
-    player.press(["1", "1", "2", "3"][choice % 4] + "{steering_keys(way).1}".repeat(1 + choice % 7))
+    player.press(["1", "1", "2", "3"][choice % 4] + letter_for(way).repeat(1 + choice % 7))
   }
 
   // This makes sure of four walls.
@@ -1135,12 +969,6 @@ test "a shed with a window beside its door can be printed with no flaw and no wa
   player.drive_laps(speed: 2, count: 4, skip_before: [right, left])
   expect player.look().contains("The walls are up") and player.app.job.now == 1260
   expect player.reads("Sound", "100% ★★★") and player.reads("Waste", "0 L")
-}
-
-// Returns whether the text begins at this row and column, which count from 1.
-fn Player.shows_at(edit self, row: Int, column: Int, text: Str) -> Bool {
-  @look().lines()[row - 1].char_list()[column - 1..].first_items(text.char_count())
-    == text.char_list()
 }
 
 test "in a larger window, the game is centered" {
