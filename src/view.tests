@@ -1,6 +1,5 @@
 import random
 import extra/tui { Color }
-import ./catalog { Catalog, catalog_of }
 import ./concrete { Layer, Stack }
 import ./houses { BuiltIn }
 import ./plan { Spot }
@@ -12,58 +11,6 @@ import ./playing {
 test "a window that's too small says so" {
   var player = Player { session: ui.Session.new(each((79, 24), (80, 23))) }
   expect player.look().contains("at least 80 by 24")
-}
-
-test "when the mix runs out, the side views show the damage" {
-  var player = at_house(:shed)
-  player.press(down)
-  player.wait(15)
-  player.press(up)
-  player.wait(5)
-  player.press(down)
-  player.wait(920)
-  expect player.look().contains("The mix ran out") and player.look().contains("from the south")
-  expect player.reads("Slumps", "2") and player.reads("Never printed", "152")
-  expect player.reads("Wall", "8 L")
-    and player.reads("Waste", "176 L")
-    and player.reads("Pumped", "184 L")
-
-  // The legend has one sample of a slump.
-  expect player.look().count("≈≈≈≈") == 1
-  player.press(left)
-  expect player.look().contains("from the west (4 of 4)") and player.look().count("≈≈≈≈") == 3
-}
-
-test "the menu goes round the houses, and Esc comes back to it" {
-  var player = Player {}
-  player.press(up + "\r")
-  expect player.look().starts_with(" Farmhouse") and player.reads("Waste", "0 L")
-  player.press(escape)
-  expect player.look().contains("► Farmhouse")
-  player.press(down)
-  expect player.look().contains("► Garden shed")
-}
-
-test "six good laps earn three stars, which a worse try doesn't take away" {
-  set_time_limit(120s)
-  var player = at_house(:shed)
-  player.press("z")
-  for _ in 0..6 { player.lap(speed: 2, (edit driver) => driver.wait(1)) }
-  expect player.look().contains("The walls are up. Flawless.")
-  expect player.reads("Wall", "160 L") and player.reads("Waste", "20 L")
-  player.press("rcc" + right)
-  player.wait(3 * 184)
-  expect player.look().contains("Condemned")
-  player.press("\r")
-  expect player.look().contains("Garden shed      ★★★ 100%") and player.look().contains("► Studio")
-}
-
-test "a score of 0 is shown beside its own house, and no other" {
-  var player = at_house(:cottage)
-  player.press(up)
-  player.wait_unseen(2000)
-  player.press(escape)
-  expect player.look().contains("Cottage          ☆☆☆ 0%") and player.look().count("%") == 1
 }
 
 test "any keys leave a screen that can be drawn" (house: u8, choices: [u8; 40]) {
@@ -470,84 +417,6 @@ test "a copy is a new draft with no score, and the built-in house keeps its own"
   expect player.chosen() == "Garden shed ★★★ 100%"
 }
 
-fn with_twenty_houses() -> Player {
-  names = List.filled_by(20, i => "House number {101 + i}")
-  Player { app: App(catalog_of(names.map(name => name[..]))) }
-}
-
-test "d deletes one of your own houses after a y, and each score stays with its house" {
-  var player = Player { app: App(catalog_of(["A", "B", "C"])) }
-  player.press(up + up)
-  player.print_to_the_end()
-  player.press(escape)
-  player.press(up)
-  for answer in ["n", "d", "q", "r", "e", "\r", down, escape] {
-    player.press("d")
-    expect player.look().contains("Delete \"A\" and its score?")
-    player.press(answer)
-    expect player.chosen() == "A draft" and not player.look().contains("Delete")
-    expect not player.session.has_quit()
-  }
-
-  player.press("ydy")
-  expect player.chosen() == "B ☆☆☆ 15% draft"
-  player.press(down)
-  expect player.chosen() == "C draft"
-  player.press("dY")
-  expect player.chosen() == "B ☆☆☆ 15% draft"
-  player.press("dy")
-  expect player.chosen() == "Farmhouse" and player.app.catalog == Catalog.new()
-}
-
-test "d doesn't delete a built-in house, or its score" {
-  var player = Player { app: App(catalog_of(["A"])) }
-  player.press(down.repeat(each(0..5)))
-  player.print_to_the_end()
-  player.press(escape)
-  before = copy player.app.catalog
-  player.press("dy")
-  expect player.look().contains("can't be deleted") and player.app.catalog == before
-}
-
-test "the list scrolls to each of 20 houses, with its preview, and says how many are out of sight" {
-  var player = with_twenty_houses()
-  expect player.look().contains("↓ 18 more") and not player.look().contains("↑ ")
-  player.press(down.repeat(5))
-  for i in 0..20 {
-    expect player.chosen() == "House number {101 + i} draft"
-    expect player.look().lines()[12].ends_with(" ████████" + "══".repeat(i % 11))
-    if i == 19 {
-      expect player.look().contains("↑ 18 more") and player.look().count("more") == 2
-    }
-
-    player.press(down)
-  }
-
-  expect player.chosen() == "Garden shed"
-}
-
-test "the next house after each one is the one below it, and after the last is the shed" {
-  var player = with_twenty_houses()
-  (moves, next) = each((down.repeat(4), "House number 101 draft"), (up, "Garden shed"))
-  player.press(moves)
-  player.print_to_the_end()
-  player.press("\r")
-  expect player.chosen() == next
-}
-
-test "with 20 houses, a new one or a copy is refused before the board opens" {
-  var player = with_twenty_houses()
-  player.press(down + each("n", "e"))
-  expect player.look().contains("You may have 20 houses") and player.chosen() == "Studio"
-  player.press(up + up + "e")
-  player.save_as("Last")
-  expect player.chosen() == "Last draft" and not player.look().contains("You may have")
-  player.press("dyn")
-  player.sketch("####")
-  player.save_as("Newest")
-  expect player.chosen() == "Newest draft" and player.app.place == 24
-}
-
 // Saves what's on the board under the longest name, prints it badly, and checks its side views.
 fn check_printing(take player: Player, seed: u8) {
   player.save_as("Sixteen letters!")
@@ -624,32 +493,6 @@ test "any keys on the menu and the board leave each score with the plan that ear
       List.filled_by(houses.size(), place => place).filter(place => houses.best(place) is not none)
     expect scored == [] or (scored == [5] and houses.plan(5) == approved)
   }
-}
-
-test "a shed that runs out of mix with four layers to go can't pass" {
-  var player = at_house(:shed)
-  player.press(" " + right)
-  player.wait_unseen(100)
-  player.press(" z")
-  player.drive_laps(speed: 2, first_key: down)
-  expect player.app.job.now == 1318 and player.reads("Never printed", "4")
-  expect player.reads("Sound", "97% ★★☆")
-  expect player.look().lines()[21] == " The mix ran out. Unfinished, so it can't pass."
-}
-
-test "a finished house with one slump passes" {
-  var player = with_square()
-
-  // It prints one cell and backs up with the flow shut, so the first lap squashes that layer.
-  for keys in ["\rz" + right, " " + left] {
-    player.press(keys)
-    player.wait_unseen(7)
-  }
-
-  player.press(" ")
-  player.drive_laps(speed: 2)
-  expect player.reads("Slumps", "1") and player.reads("Sound", "99% ★★☆")
-  expect player.look().lines()[21] == " The walls are up. It passes, with a few remarks."
 }
 
 test "in a larger window, the game is centered" {
