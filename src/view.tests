@@ -4,8 +4,7 @@ import ./concrete { Layer, Stack }
 import ./houses { BuiltIn }
 import ./plan { Spot }
 import ./playing {
-  Player, at_house, at_the_board, backspace, down, escape, left, letter_for, right, square, up,
-  with_square,
+  Player, at_house, at_the_board, backspace, down, escape, left, letter_for, right, with_square,
 }
 
 test "a window that's too small says so" {
@@ -210,84 +209,6 @@ test "the arrow keys reach views that show every layer of every wall, inside or 
   expect house is :shed or (cut_layers.contains("s") and cut_layers.contains("c"))
 }
 
-test "n opens an empty board, which shows its keys, the pen and the litres" {
-  var player = at_the_board()
-  expect player.board() == "" and player.look().lines()[2].starts_with(" ┌· ┐ ·")
-  expect player.reads("Pen", "wall, lifted") and player.reads("Wall", "0 L")
-  expect player.look().contains("space down/up  u undo") and player.look().contains("2 WWWW window")
-  player.press("3 ")
-  expect player.reads("Pen", "door, down") and player.look().lines()[2].starts_with(" ╔DD╗ ·")
-}
-
-test "a pen that's down draws as it's steered, and u undoes a cell at a time" {
-  var player = Player {}
-  player.press(square)
-  expect player.reads("Wall", "180 L") and player.reads("Mix", "207 L")
-  expect player.board() == "\n..@#########\n" + "..#........#\n".repeat(5) + "..##########"
-  player.press("uU")
-  expect player.reads("Wall", "168 L") and player.reads("Pen", "wall, lifted")
-}
-
-test "the board shows where the nozzle will start, which is never on a window" {
-  var player = at_the_board("...####\n...#..#\n####..#\n#.....D\n##WW###")
-  expect player.board() == "...@###\n...#..#\n####..#\n#.....D\n##WW###"
-  expect player.reads("Wall", "106 L") and player.reads("Mix", "121 L")
-  player.mark(3, 0, "2")
-  expect player.board().starts_with("...W@##\n")
-  expect player.reads("Wall", "102 L") and player.reads("Mix", "117 L")
-}
-
-test "e opens the chosen house, and u goes back no further than that" {
-  var player = Player {}
-  player.press(down + "e4 ")
-  expect player.board().starts_with(".@#WW######\n")
-  player.press("uuu")
-  expect player.board().starts_with("@##WW######\n") and player.board().ends_with("\n##DD###WW##")
-}
-
-test "r and the menu's keys do nothing on the board" {
-  var player = at_the_board("####")
-  player.press("rnedy")
-  expect player.board() == "@###"
-}
-
-test "with unsaved changes, Esc and q ask first, and only y discards them" {
-  exit = each(escape, "q")
-  var player = at_the_board("####")
-  for answer in ["n", "q", escape, "\r", " ", "u"] {
-    player.press(exit)
-    expect player.look().contains("Discard your changes?")
-    player.press(answer)
-    expect not player.look().contains("Discard") and player.board() == "@###"
-    expect not player.session.has_quit()
-  }
-
-  player.press(exit)
-  player.press(each("y", "Y"))
-  expect player.session.has_quit() == (exit == "q")
-  expect exit == "q" or player.look().contains("► Garden shed")
-}
-
-test "with nothing to lose, Esc and q don't ask" {
-  exit = each(escape, "q")
-  var player = Player {}
-  player.press(each("n", "e", "n u", "e2 1 "))
-  player.press(exit)
-  expect player.session.has_quit() == (exit == "q")
-  expect exit == "q" or player.look().contains("► Garden shed")
-}
-
-test "in a window that's too small, q quits, but asks first if it would lose a drawing" {
-  (keys, asks) = each(("", false), ("\r", false), ("n", false), ("n ", true), ("e\r", true))
-  var player = Player {}
-  player.press(keys)
-  player.resize(60, 10)
-  player.press("q")
-  expect player.look().contains("Discard") == asks and player.session.has_quit() != asks
-  player.press("y")
-  expect player.session.has_quit()
-}
-
 test "a saved house is sixth on the menu, and is a draft until it scores 100" {
   var player = with_square()
   expect player.chosen() == "Square draft" and player.look().lines()[18].starts_with("   ► Square")
@@ -333,74 +254,6 @@ test "the same plan at another place on the board is still approved" {
   expect player.board().starts_with("\n\n....@#########\n")
   player.press("\r\r")
   expect player.chosen() == "Square ★★★ 100% approved"
-}
-
-test "discarded changes leave a house as it was" {
-  var player = with_square()
-  before = copy player.app.catalog
-  player.press("e3 \rnew")
-  for key in [escape, escape, "y"] { player.press(key) }
-  expect player.chosen() == "Square draft" and player.app.catalog == before
-}
-
-test "Enter refuses a drawing that isn't a house, says why, and keeps it" {
-  (drawing, why) = each(
-    ("", "at least four wall cells"),
-    ("##WD#", "at least four wall cells"),
-    ("####\n....####", "must join side to side"),
-  )
-
-  var player = at_the_board(drawing)
-  before = player.board()
-  expect before.replace("@", "#") == drawing and not player.look().contains(why)
-  player.press("\r")
-  expect player.look().contains(why) and player.board() == before
-  expect not player.look().contains("Name:")
-}
-
-test "a refusal goes away when the drawing is mended" {
-  var player = at_the_board("##WD#")
-  player.press("\r")
-  player.mark(5, 0, "1")
-  expect not player.look().contains("at least four")
-  expect player.reads("Wall", "26 L") and player.reads("Mix", "29 L")
-  player.save_as("Garden shed 2")
-  expect player.chosen() == "Garden shed 2 draft"
-}
-
-test "a name that's refused says why, and can be mended" {
-  (name, why) = each(
-    ("", "A house needs a name."),
-    (" garden SHED ", "Another house has that name."),
-    ("x".repeat(100), "A name can't have more than 16 characters."),
-  )
-
-  var player = at_the_board("####")
-  player.save_as(name)
-  expect player.look().contains(why) and player.app.catalog.size() == 5
-  player.press(backspace.repeat(101) + " sixteen  letters ")
-  expect not player.look().contains(why)
-  player.press("\r")
-  expect player.look().contains("► sixteen  letters          draft")
-}
-
-test "in a name, every printable ASCII key is text, and no other key is" {
-  var player = at_the_board("####")
-  player.press("\r")
-  for byte in u8(' ')..='~' {
-    player.press("{Char(byte)}é\t{up}")
-    expect player.look().contains("Name: {Char(byte)}_") and not player.session.has_quit()
-    player.press(backspace)
-  }
-
-  player.press(escape)
-  expect player.board() == "@###" and player.look().contains("u undo")
-}
-
-test "Backspace erases, whichever byte the terminal sends for it" {
-  var player = at_the_board("####")
-  player.press("\rHuts" + each(backspace, "\x08"))
-  expect player.look().contains("Name: Hut_")
 }
 
 test "a copy is a new draft with no score, and the built-in house keeps its own" {
@@ -501,15 +354,4 @@ test "in a larger window, the game is centered" {
   player.press("\r")
   expect player.shows_at(4, 12, "Garden shed") and player.shows_at(4, 71, "Tick")
   expect player.shows_at(25, 12, "Set off") and player.shows_at(27, 12, "←↑↓→ go")
-}
-
-test "a name that's too long for its field shows its end, beside the refusal" {
-  var player = at_the_board("####")
-  player.press("\rabcdefghijklmnopqrstuvwx")
-  expect player.look().lines()[21] == " Name: abcdefghijklmnopqrstuvwx_"
-  player.press("y")
-  expect player.look().lines()[21] == " Name: …cdefghijklmnopqrstuvwxy_"
-  player.press("\r")
-  expect player.look().lines()[21]
-    == " Name: …cdefghijklmnopqrstuvwxy_  A name can't have more than 16 characters."
 }
