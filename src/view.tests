@@ -1,9 +1,9 @@
 import random
-import extra/tui { Color }
-import ./concrete { Layer, Stack }
+import ./concrete { Stack }
 import ./houses { BuiltIn }
 import ./plan { Spot }
 import ./playing { Player, at_house, at_the_board, left, letter_for, right }
+import ./top_view { check_plan }
 
 test "a window that's too small says so" {
   var player = Player { session: ui.Session.new(each((79, 24), (80, 23))) }
@@ -26,91 +26,6 @@ test "any keys leave a screen that can be drawn" (house: u8, choices: [u8; 40]) 
       none if player.app.reply is some(:confirm_deletion) => "y delete"
       else => "q quit"
     })
-  }
-}
-
-test "a sill that's half printed can be told from a wall, since a skip would stop for it" {
-  var player = at_house(:shed)
-  player.press(right)
-  player.wait(35)
-  expect player.look().contains(" 1   1 □ 1 □ 1 ") and player.look().contains("□ sill")
-}
-
-// Returns the background of each character on the screen, row by row.
-fn backgrounds(frame: Frame) -> List<List<Color>> {
-  frame.runs()
-    .map(runs => runs.flat_map(run => List.filled(run.text.char_count(), run.style.background)))
-}
-
-// Prints on a copy of the stack, to find out.
-fn takes_no_damage(stack: Stack, now: Int) -> Bool {
-  var after = copy stack
-  after.print(now)
-  after.layers == stack.layers + [Layer { printed_at: now, has_seam: false }]
-}
-
-fn is_ready(site: Job, spot: Spot) -> Bool {
-  stack = site.stack(spot)
-  0 < stack.height() < site.plan.tile(spot).layers
-    and takes_no_damage(stack, site.now)
-    and takes_no_damage(stack, site.now + 60)
-}
-
-// Checks the plan and the gauge on the screen against the job, and returns how many cells are
-// green.
-fn Player.check_plan(edit self) -> Size {
-  frame = @frame()
-  colors = backgrounds(frame)
-  lines = frame.text().lines().map(line => line.pad_end(80).char_list())
-  site = @app.job
-  var greens = 0
-  for spot in site.plan.track().filter(spot => spot != site.nozzle.spot) {
-    (column, row) = (29 - 2 * site.plan.width + 4 * spot.x, 11 - site.plan.depth + 2 * spot.y)
-    is_green = colors[row][column] == paint.green
-    expect (spot, is_green) == (spot, is_ready(site, spot))
-    if is_green { greens += 1 }
-
-    layers = site.stack(spot).layers
-    marks = lines[row + 1][column..][..4]
-    expect marks.has('≈') == layers.any(layer => layer.is_slumped)
-    expect marks.has('╍') == layers.any(layer => layer.has_seam)
-    if not layers.is_empty() { expect marks[1].to_digit(10) == layers.size }
-  }
-
-  expect frame.text().lines()[15].contains("ready")
-    == (site.next_spot() is some(spot) and is_ready(site, spot))
-  greens
-}
-
-test "at every tick of five laps, the green cells are those that are safe to print on" {
-  set_time_limit(120s)
-  var player = at_house(:shed)
-
-  // At the higher speed, the nozzle comes back to cells that have only just hardened. From
-  // its fourth lap on, it's back before any of them has.
-  (gear_key, speed, green_laps) = each(("z", 2, 5), ("c", 4, 3))
-  player.press(gear_key)
-  for lap in 0..5 {
-    var greens = 0
-    player.lap(speed, (edit driver) => {
-      driver.wait_unseen(1)
-      greens += driver.check_plan()
-    })
-
-    expect (greens > 0) == (lap < green_laps)
-  }
-}
-
-test "however a house is steered, the green cells are those that are safe to print on" (
-  house: BuiltIn,
-  moves: [(Direction, u8); 20],
-) {
-  set_time_limit(120s)
-  var player = at_house(house)
-  for (way, ticks) in moves {
-    player.press(letter_for(way))
-    player.wait_unseen(20 + ticks % 40)
-    if player.is_printing() { _ = player.check_plan() }
   }
 }
 
@@ -212,7 +127,7 @@ fn check_printing(take player: Player, seed: u8) {
   player.save_as("Sixteen letters!")
   player.press("\r")
   expect player.app.job.plan.tile(player.app.job.nozzle.spot) is :wall
-  _ = player.check_plan()
+  _ = check_plan(edit player)
   var printed = after_wandering(player, seed)
   _ = printed.check_views(right)
 }
