@@ -4,13 +4,30 @@ import extra/tui
 import server/scenarios { HostProcess, becomes_true, start_command, wait }
 import ./main
 
-const home = ["HOME=/home/pat"]
+with scenarios
+
+const save_folder: Path = "/home/pat/.local/share/laps"
+const spare_folder: Path = "/home/pat/laps.bak"
 const save_file = "/home/pat/.local/share/laps/houses"
 
-fn screen(game: HostProcess) -> Text {
+fn on_a_machine(scene: fn()) {
+  scenarios.run(main.main, autostart: false, settings: ["HOME=/home/pat"], scene)
+}
+
+// Playing a game.
+
+fn shown_by(output: Str) -> Text {
   var pane = tui.Pane.new(80, 24, 0)
-  _ = pane.push(game.terminal_output().bytes)
+  _ = pane.push(output.bytes)
   pane.frame(0).text()
+}
+
+fn screen(game: HostProcess) -> Text { shown_by(game.terminal_output()) }
+
+// Returns all that a game that has ended wrote after it put the terminal back.
+fn parting_words(game: HostProcess) -> Text {
+  (_, rest) = game.terminal_output().cut_text("\x1b[?1049l")
+  shown_by(rest else panic("it didn't put the terminal back")).trim()
 }
 
 // Types the keys, and waits for the screen to show the text.
@@ -26,16 +43,6 @@ fn start_game() -> HostProcess {
   game
 }
 
-// Draws a row of four walls, and saves it.
-fn add_house(game: HostProcess, name: Str) { press(game, "n lll\r{name}\r", "► {name}") }
-
-// Runs along the first wall of the chosen house at full speed, until the mix runs out.
-fn print_to_the_end(game: HostProcess, time: Duration) {
-  game.type_text("\rccl")
-  wait(time)
-  press(game, "", "The mix ran out")
-}
-
 fn kill(game: HostProcess) {
   game.signal(:kill)
   _ = game.wait_for_exit(1s)
@@ -44,6 +51,16 @@ fn kill(game: HostProcess) {
 fn quit(game: HostProcess) {
   game.type_text("q")
   expect game.wait_for_exit(2s) == 0
+}
+
+// Draws a row of four walls, and saves it.
+fn add_house(game: HostProcess, name: Str) { press(game, "n lll\r{name}\r", "► {name}") }
+
+// Runs along the first wall of the chosen house at full speed, until the mix runs out.
+fn print_to_the_end(game: HostProcess, time: Duration) {
+  game.type_text("\rccl")
+  wait(time)
+  press(game, "", "The mix ran out")
 }
 
 // Draws a ring of 10 cells by 7, and starts it at speed 2.
@@ -66,9 +83,57 @@ fn lap_flawlessly(game: HostProcess) {
   expect screen(game).contains("The walls are up. Flawless.")
 }
 
-test "an approval is saved by the time that its report shows" with scenarios {
+// Returns the player's own houses, as the next game lists them.
+fn next_games_houses() -> List<Text> {
+  game = start_game()
+  rows = screen(game).lines()[18..20].filter(row => row.contains("draft"))
+  expect screen(game).lines()[0] == ""  // There's no warning.
+  quit(game)
+  rows.map(row => row[5..21].trim())
+}
+
+// Meddling with the disk.
+
+fn saved_bytes() -> List<u8> {
+  scenarios.read_file_bytes(save_file) else panic("nothing was saved")
+}
+
+// Returns a save that holds Barn and Byre, and leaves the folder empty.
+fn make_backup() -> List<u8> {
+  game = start_game()
+  for name in ["Barn", "Byre"] { add_house(game, name) }
+  quit(game)
+  backup = saved_bytes()
+  scenarios.remove_file(save_file)
+  backup
+}
+
+fn set_free_bytes(count: Int) {
+  scenarios.main_host().edit_disk(disk => disk.free_bytes = count)
+}
+
+fn on_the_disk<R>(action: fn() -> R fails io.Error) -> R {
+  scenarios.main_host().run_function(() => action() catch e { panic("{e}") })
+}
+
+fn has_folder() -> Bool { on_the_disk(() => io.exists(save_folder)) }
+
+fn delete_folder() { on_the_disk(() => io.remove_tree(save_folder)) }
+
+fn move_folder(from: Path, to: Path) { on_the_disk(() => io.rename(from, to)) }
+
+// Moves the folder away, and puts a copy in its place.
+fn replace_folder() {
+  saved = saved_bytes()
+  move_folder(save_folder, spare_folder)
+  scenarios.write_file(save_file, saved)
+}
+
+// What the next game finds.
+
+test "an approval is saved by the time that its report shows" {
   set_time_limit(120s)
-  scenarios.run(main.main, autostart: false, settings: home, () => {
+  on_a_machine(() => {
     game = start_game()
     start_square(game)
     lap_flawlessly(game)
@@ -77,9 +142,9 @@ test "an approval is saved by the time that its report shows" with scenarios {
   })
 }
 
-test "a draft that scored 100 on ordered mix is still a draft after a restart" with scenarios {
+test "a draft that scored 100 on ordered mix is still a draft after a restart" {
   set_time_limit(120s)
-  scenarios.run(main.main, autostart: false, settings: home, () => {
+  on_a_machine(() => {
     game = start_game()
     start_square(game)
 
@@ -92,9 +157,8 @@ test "a draft that scored 100 on ordered mix is still a draft after a restart" w
   })
 }
 
-test "each score is still with its own house after a deletion and a restart" with scenarios {
-  set_time_limit(120s)
-  scenarios.run(main.main, autostart: false, settings: home, () => {
+test "each score is still with its own house after a deletion and a restart" {
+  on_a_machine(() => {
     game = start_game()
     for name in ["A", "B", "C"] { add_house(game, name) }
     game.type_text("k")
@@ -110,58 +174,10 @@ test "each score is still with its own house after a deletion and a restart" wit
   })
 }
 
-test "a save that's cut in half is reported and kept, and new scores are saved" with scenarios {
-  set_time_limit(120s)
-  scenarios.run(main.main, autostart: false, settings: home, () => {
-    first = start_game()
-    add_house(first, "Hut")
-    quit(first)
-    saved = saved_bytes()
-    half = saved[..saved.size / 2]
-    scenarios.write_file(save_file, half)
+// A save that fails.
 
-    game = start_game()
-    expect screen(game).contains("Couldn't read what was saved")
-    expect screen(game).contains("Farmhouse") and not screen(game).contains("Hut")
-    print_to_the_end(game, 30s)
-    quit(game)
-    expect scenarios.read_file_bytes("{save_file}.damaged-1") == half
-
-    menu = screen(start_game())
-    expect menu.contains("Garden shed      ☆☆☆ 5%") and not menu.contains("Couldn't")
-  })
-}
-
-test "a second game plays, saves nothing, and says so on every screen" with scenarios {
-  set_time_limit(120s)
-  scenarios.run(main.main, autostart: false, settings: home, () => {
-    warning = "Nothing is saved: another game is running."
-    first = start_game()
-    second = start_game()
-    first.type_text("n lll\rFirst\r")
-    for (keys, title) in [("n lll", "Drawing board"), ("\rSecond\r", "► Second"), ("\r", "Tick")] {
-      press(second, keys, title)
-      expect screen(second).contains(warning)
-    }
-
-    expect screen(first).contains("► First") and not screen(first).contains(warning)
-    quit(first)
-    print_to_the_end(second, 5s)
-    expect screen(second).contains(warning)
-    quit(second)
-
-    menu = screen(start_game())
-    expect menu.contains("First") and not menu.contains("Second") and not menu.contains(warning)
-  })
-}
-
-fn set_free_bytes(count: Int) {
-  scenarios.main_host().edit_disk(disk => disk.free_bytes = count)
-}
-
-test "if saving fails, the screen says so, play goes on, and it's tried again" with scenarios {
-  set_time_limit(120s)
-  scenarios.run(main.main, autostart: false, settings: home, () => {
+test "if saving fails, the screen says so, play goes on, and it's tried again" {
+  on_a_machine(() => {
     game = start_game()
     set_free_bytes(0)
     add_house(game, "Hut")
@@ -181,9 +197,8 @@ test "if saving fails, the screen says so, play goes on, and it's tried again" w
   })
 }
 
-test "whatever fails as a house is saved, the earlier ones are there next time" with scenarios {
-  set_time_limit(120s)
-  scenarios.run(main.main, autostart: false, settings: home, () => {
+test "whatever fails as a house is saved, the earlier ones are there next time" {
+  on_a_machine(() => {
     game = start_game()
     add_house(game, "Hut")
     press(game, "n lll\rBarn", "Name: Barn")
@@ -200,32 +215,84 @@ test "whatever fails as a house is saved, the earlier ones are there next time" 
   })
 }
 
-// Returns the player's own houses, as the next game lists them.
-fn next_games_houses() -> List<Text> {
-  game = start_game()
-  rows = screen(game).lines()[18..20].filter(row => row.contains("draft"))
-  expect screen(game).lines()[0] == ""  // There's no warning.
-  quit(game)
-  rows.map(row => row[5..21].trim())
+test "saving fails while the folder is away, and goes on by itself once it's back" {
+  on_a_machine(() => {
+    game = start_game()
+    add_house(game, "Old")
+    move_folder(save_folder, spare_folder)
+    add_house(game, "A")
+    expect screen(game).lines()[0] == " Saving failed: the folder is gone."
+    move_folder(spare_folder, save_folder)
+    expect becomes_true(2s, () => screen(game).lines()[0] == "")
+    kill(game)
+    expect next_games_houses() == ["Old", "A"]
+  })
 }
 
-fn saved_bytes() -> List<u8> {
-  scenarios.read_file_bytes(save_file) else panic("nothing was saved")
+test "a game whose folder is deleted says so as it quits, and doesn't make another" {
+  on_a_machine(() => {
+    game = start_game()
+    add_house(game, "Old")
+    delete_folder()
+    add_house(game, "A")
+    quit(game)
+    expect parting_words(game) == "laps: Saving failed: the folder is gone."
+    expect not has_folder()
+  })
 }
 
-// Returns a save that holds Barn and Byre, and leaves the folder empty.
-fn make_backup() -> List<u8> {
-  game = start_game()
-  for name in ["Barn", "Byre"] { add_house(game, name) }
-  quit(game)
-  backup = saved_bytes()
-  scenarios.remove_file(save_file)
-  backup
+// A save that's damaged, unreadable or changed.
+
+test "a save that's cut in half is reported and kept, and new scores are saved" {
+  on_a_machine(() => {
+    first = start_game()
+    add_house(first, "Hut")
+    quit(first)
+    saved = saved_bytes()
+    half = saved[..saved.size / 2]
+    scenarios.write_file(save_file, half)
+
+    game = start_game()
+    expect screen(game).contains("Couldn't read what was saved")
+    expect screen(game).contains("Farmhouse") and not screen(game).contains("Hut")
+    print_to_the_end(game, 30s)
+    quit(game)
+    expect scenarios.read_file_bytes("{save_file}.damaged-1") == half
+
+    menu = screen(start_game())
+    expect menu.contains("Garden shed      ☆☆☆ 5%") and not menu.contains("Couldn't")
+  })
 }
 
-test "a backup that's put back during a game stays, and every screen says why" with scenarios {
-  set_time_limit(120s)
-  scenarios.run(main.main, autostart: false, settings: home, () => {
+test "a save that's damaged during a game is kept aside, and saving goes on" {
+  on_a_machine(() => {
+    game = start_game()
+    add_house(game, "Old")
+    scenarios.write_file(save_file, "junk")
+    add_house(game, "A")
+    expect screen(game).contains("It's kept as houses.damaged-1.")
+    quit(game)
+    expect scenarios.read_file("{save_file}.damaged-1") == "junk"
+    expect next_games_houses() == ["Old", "A"]
+  })
+}
+
+test "what's in the way of the save or its folder is named, and left alone" {
+  on_a_machine(() => {
+    (path, obstacle) = each(("{save_file}/note", "folder"), ("{save_folder}", "file"))
+    scenarios.write_file(path, "mine")
+    game = start_game()
+    expect screen(game).lines()[0]
+      == " Couldn't read what was saved. Nothing is saved: a {obstacle} is in the way."
+    add_house(game, "A")
+    quit(game)
+    expect scenarios.read_file(path) == "mine"
+    expect scenarios.main_host().edit_disk(disk => disk.files.keys()) == [path]
+  })
+}
+
+test "a backup that's put back during a game stays, and every screen says why" {
+  on_a_machine(() => {
     warning = "Nothing is saved: the save has changed."
     backup = make_backup()
     game = start_game()
@@ -248,9 +315,8 @@ test "a backup that's put back during a game stays, and every screen says why" w
   })
 }
 
-test "a game that finds a changed save just as it quits still says so" with scenarios {
-  set_time_limit(120s)
-  scenarios.run(main.main, autostart: false, settings: home, () => {
+test "a game that finds a changed save just as it quits still says so" {
+  on_a_machine(() => {
     backup = make_backup()
     game = start_game()
     is_last_retry = each(true, false)
@@ -269,23 +335,8 @@ test "a game that finds a changed save just as it quits still says so" with scen
   })
 }
 
-test "a save that's damaged during a game is kept aside, and saving goes on" with scenarios {
-  set_time_limit(120s)
-  scenarios.run(main.main, autostart: false, settings: home, () => {
-    game = start_game()
-    add_house(game, "Old")
-    scenarios.write_file(save_file, "junk")
-    add_house(game, "A")
-    expect screen(game).contains("It's kept as houses.damaged-1.")
-    quit(game)
-    expect scenarios.read_file("{save_file}.damaged-1") == "junk"
-    expect next_games_houses() == ["Old", "A"]
-  })
-}
-
-test "a save that's removed, or replaced by an exact copy, brings no warning" with scenarios {
-  set_time_limit(120s)
-  scenarios.run(main.main, autostart: false, settings: home, () => {
+test "a save that's removed, or replaced by an exact copy, brings no warning" {
+  on_a_machine(() => {
     game = start_game()
     add_house(game, "Old")
     saved = saved_bytes()
@@ -298,26 +349,52 @@ test "a save that's removed, or replaced by an exact copy, brings no warning" wi
   })
 }
 
-fn delete_folder() {
-  scenarios.main_host()
-    .run_function(() => io.remove_tree("/home/pat/.local/share/laps") catch e { panic("{e}") })
+// Two games at once.
+
+test "a second game plays, saves nothing, and says so on every screen" {
+  on_a_machine(() => {
+    warning = "Nothing is saved: another game is running."
+    first = start_game()
+    second = start_game()
+    first.type_text("n lll\rFirst\r")
+    for (keys, title) in [("n lll", "Drawing board"), ("\rSecond\r", "► Second"), ("\r", "Tick")] {
+      press(second, keys, title)
+      expect screen(second).contains(warning)
+    }
+
+    expect screen(first).contains("► First") and not screen(first).contains(warning)
+    quit(first)
+    print_to_the_end(second, 5s)
+    expect screen(second).contains(warning)
+    quit(second)
+
+    menu = screen(start_game())
+    expect menu.contains("First") and not menu.contains("Second") and not menu.contains(warning)
+  })
 }
 
-// Moves the folder away, and puts a copy in its place.
-fn replace_folder() {
-  saved = saved_bytes()
-  scenarios.main_host()
-    .run_function(() => io.rename("/home/pat/.local/share/laps", "/home/pat/laps.bak") catch e {
-      panic("{e}")
-    })
+test "a second game's warning has its own row on each screen, and it quits quietly" {
+  on_a_machine(() => {
+    warning = " Nothing is saved: another game is running."
+    _first = start_game()
+    second = start_game()
+    expect screen(second).lines()[0] == warning
+    for (keys, title) in [("n", "Drawing board"), ("\r", "Tick")] {
+      press(second, keys, title)
+      expect screen(second).lines()[20] == warning
+      press(second, "\x1b", "► Garden shed")
+    }
 
-  scenarios.write_file(save_file, saved)
+    print_to_the_end(second, 30s)
+    expect screen(second).lines()[20] == warning
+    expect screen(second).lines()[21] == " The mix ran out. Condemned. Call it a sculpture."
+    quit(second)
+    expect parting_words(second) == ""
+  })
 }
 
-test "once the folder is replaced, a second game that starts there is the one that saves"
-    with scenarios {
-  set_time_limit(120s)
-  scenarios.run(main.main, autostart: false, settings: home, () => {
+test "once the folder is replaced, a second game that starts there is the one that saves" {
+  on_a_machine(() => {
     first = start_game()
     add_house(first, "Old")
     replace_folder()
@@ -340,9 +417,8 @@ test "once the folder is replaced, a second game that starts there is the one th
   })
 }
 
-test "a game that has saved in a replaced folder keeps a second game out of it" with scenarios {
-  set_time_limit(120s)
-  scenarios.run(main.main, autostart: false, settings: home, () => {
+test "a game that has saved in a replaced folder keeps a second game out of it" {
+  on_a_machine(() => {
     first = start_game()
     add_house(first, "Old")
     replace_folder()
@@ -356,9 +432,8 @@ test "a game that has saved in a replaced folder keeps a second game out of it" 
   })
 }
 
-test "once the folder is deleted, a second game takes over, and the first says so" with scenarios {
-  set_time_limit(120s)
-  scenarios.run(main.main, autostart: false, settings: home, () => {
+test "once the folder is deleted, a second game takes over, and the first says so" {
+  on_a_machine(() => {
     first = start_game()
     add_house(first, "Old")
     delete_folder()
@@ -372,84 +447,4 @@ test "once the folder is deleted, a second game takes over, and the first says s
     for game in each([first, second], [second, first]) { quit(game) }
     expect next_games_houses() == ["B"]
   })
-}
-
-// Returns all that a game that has ended wrote after it put the terminal back.
-fn parting_words(game: HostProcess) -> Text {
-  (_, rest) = game.terminal_output().cut_text("\x1b[?1049l")
-  var pane = tui.Pane.new(80, 24, 0)
-  _ = pane.push((rest else panic("it didn't put the terminal back")).bytes)
-  pane.frame(0).text().trim()
-}
-
-test "a second game's warning has its own row on each screen, and it quits quietly" with scenarios {
-  set_time_limit(120s)
-  scenarios.run(main.main, autostart: false, settings: home, () => {
-    warning = " Nothing is saved: another game is running."
-    _first = start_game()
-    second = start_game()
-    expect screen(second).lines()[0] == warning
-    for (keys, title) in [("n", "Drawing board"), ("\r", "Tick")] {
-      press(second, keys, title)
-      expect screen(second).lines()[20] == warning
-      press(second, "\x1b", "► Garden shed")
-    }
-
-    print_to_the_end(second, 30s)
-    expect screen(second).lines()[20] == warning
-    expect screen(second).lines()[21] == " The mix ran out. Condemned. Call it a sculpture."
-    quit(second)
-    expect parting_words(second) == ""
-  })
-}
-
-test "what's in the way of the save or its folder is named, and left alone" with scenarios {
-  set_time_limit(120s)
-  scenarios.run(main.main, autostart: false, settings: home, () => {
-    (path, obstacle) = each(("{save_file}/note", "folder"), ("/home/pat/.local/share/laps", "file"))
-    scenarios.write_file(path, "mine")
-    game = start_game()
-    expect screen(game).lines()[0]
-      == " Couldn't read what was saved. Nothing is saved: a {obstacle} is in the way."
-    add_house(game, "A")
-    quit(game)
-    expect scenarios.read_file(path) == "mine"
-    expect scenarios.main_host().edit_disk(disk => disk.files.keys()) == [path]
-  })
-}
-
-fn move_folder(from: Path, to: Path) {
-  scenarios.main_host().run_function(() => io.rename(from, to) catch e { panic("{e}") })
-}
-
-test "saving fails while the folder is away, and goes on by itself once it's back" with scenarios {
-  set_time_limit(120s)
-  scenarios.run(main.main, autostart: false, settings: home, () => {
-    game = start_game()
-    add_house(game, "Old")
-    move_folder("/home/pat/.local/share/laps", "/home/pat/laps.bak")
-    add_house(game, "A")
-    expect screen(game).lines()[0] == " Saving failed: the folder is gone."
-    move_folder("/home/pat/laps.bak", "/home/pat/.local/share/laps")
-    expect becomes_true(2s, () => screen(game).lines()[0] == "")
-    kill(game)
-    expect next_games_houses() == ["Old", "A"]
-  })
-}
-
-test "a game whose folder is deleted says so as it quits, and doesn't make another" with scenarios {
-  set_time_limit(120s)
-  scenarios.run(main.main, autostart: false, settings: home, () => {
-    game = start_game()
-    add_house(game, "Old")
-    delete_folder()
-    add_house(game, "A")
-    quit(game)
-    expect parting_words(game) == "laps: Saving failed: the folder is gone."
-    expect not scenarios.main_host().run_function(() => has_folder())
-  })
-}
-
-fn has_folder() -> Bool {
-  io.exists("/home/pat/.local/share/laps") catch e { panic("{e}") }
 }
