@@ -12,15 +12,11 @@ import extra/tui
 const save_folder: Path = ".local/share/laps"
 const save_file: Path = ".local/share/laps/houses"
 
-// Plays the program's output on `screen`, which is a terminal emulator, until that shows `text`.
-fn wait_for(terminal: net.Conn, edit screen: tui.Pane, text: Str) {
-  while not screen.frame(0).text().contains(text) {
-    output = tasks.limit_waits(10s, () => terminal.next()) catch _ { none }
-    _ = screen.push(output else panic("it didn't show {text}, but {screen.frame(0).text()}"))
-  }
-}
+// `screen` is a terminal emulator, which is played the program's output.
+type Game { child: exec.Child, terminal: net.ConnId, screen: tui.Pane }
 
-fn start() -> exec.Child {
+// Starts the program, and waits for its menu.
+fn start_game() -> Game {
   program = settings.program("PROGRAM") else panic("PROGRAM isn't set")
   options = exec.Start {
     input: :terminal,
@@ -33,96 +29,95 @@ fn start() -> exec.Child {
   }
 
   :started(child) = exec.start(program, options) else panic("it didn't start")
-  child
+  terminal = Exec.stream(child, :input) else panic("it has no terminal")
+  var game = Game { child, terminal, screen: tui.Pane.new(80, 24, 0) }
+  game.wait_for("► Garden shed")
+  game
 }
 
-fn quit(child: exec.Child, terminal: net.Conn) {
-  terminal.add("q".bytes)
+fn Game.press(self, keys: Str) { @terminal.add(keys.bytes) }
+
+fn Game.wait_for(edit self, text: Str) {
+  while not @screen.frame(0).text().contains(text) {
+    output = tasks.limit_waits(10s, () => @terminal.next()) catch _ { none }
+    _ = @screen.push(output else panic("it didn't show {text}, but {@screen.frame(0).text()}"))
+  }
+}
+
+fn Game.quit(take self) {
+  @press("q")
 
   // Read to the end, since it can't end while the terminal's buffer is full.
-  while tasks.limit_waits(10s, () => terminal.next()) is not none {}
-  if not exec.wait_for_end(child) is :exited(0) { panic("it didn't end cleanly") }
+  while tasks.limit_waits(10s, () => @terminal.next()) is not none {}
+  if not exec.wait_for_end(@child) is :exited(0) { panic("it didn't end cleanly") }
 }
+
+// Dropping a child kills it.
+fn Game.kill(take self) { _ = take @child }
 
 fn print_a_wall_and_quit() {
-  child = start()
-  terminal = Exec.stream(child, :input) else panic("it has no terminal")
-  var screen = tui.Pane.new(80, 24, 0)
-  wait_for(terminal, edit screen, "► Garden shed")
-  terminal.add("\r".bytes)
-  wait_for(terminal, edit screen, "0 of 160 L")
+  var game = start_game()
+  game.press("\r")
+  game.wait_for("0 of 160 L")
 
   // The nozzle prints the north wall by the real clock, and stops at the corner.
-  terminal.add("\x1b[C".bytes)
-  wait_for(terminal, edit screen, "9 of 160 L")
-  wait_for(terminal, edit screen, "Standing still")
-  quit(child, terminal)
+  game.press("\x1b[C")
+  game.wait_for("9 of 160 L")
+  game.wait_for("Standing still")
+  game.quit()
 }
 
-// Makes the largest save that there can be, and then kills the game by dropping it.
+// Makes the largest save that there can be, and then kills the game.
 fn draw_twenty_full_boards() {
-  child = start()
-  terminal = Exec.stream(child, :input) else panic("it has no terminal")
-  var screen = tui.Pane.new(80, 24, 0)
-  wait_for(terminal, edit screen, "► Garden shed")
+  var game = start_game()
   every_cell = ("l".repeat(13) + "j" + "h".repeat(13) + "j").repeat(5)
   for number in 101..=120 {
-    terminal.add("n {every_cell}\rHouse number {number}\r".bytes)
-    wait_for(terminal, edit screen, "► House number {number}")
+    game.press("n {every_cell}\rHouse number {number}\r")
+    game.wait_for("► House number {number}")
   }
 
-  _ = take child
+  game.kill()
 }
 
 fn find_the_last_house() {
-  child = start()
-  terminal = Exec.stream(child, :input) else panic("it has no terminal")
-  var screen = tui.Pane.new(80, 24, 0)
-  wait_for(terminal, edit screen, "↓ 18 more")
-  terminal.add("k\r".bytes)
-  wait_for(terminal, edit screen, "0 of 756 L")
-  wait_for(terminal, edit screen, "House number 120")
+  var game = start_game()
+  game.wait_for("↓ 18 more")
+  game.press("k\r")
+  game.wait_for("0 of 756 L")
+  game.wait_for("House number 120")
 
   // This is the most mix that a job can have.
-  terminal.add("mmmm".bytes)
-  wait_for(terminal, edit screen, "Refused")
-  wait_for(terminal, edit screen, "929 L")
-  _ = take child
+  game.press("mmmm")
+  game.wait_for("Refused")
+  game.wait_for("929 L")
+  game.kill()
 }
 
 // Reading a real pipe would wait for ever.
 fn play_beside_a_pipe(is_there_at_start: Bool) {
   io.remove(save_file)
   if is_there_at_start { file_details.make_pipe(save_file, 0o600) }
-  child = start()
-  terminal = Exec.stream(child, :input) else panic("it has no terminal")
-  var screen = tui.Pane.new(80, 24, 0)
-  wait_for(terminal, edit screen, "Farmhouse")
+  var game = start_game()
+  game.wait_for("Farmhouse")
   if not is_there_at_start { file_details.make_pipe(save_file, 0o600) }
-  terminal.add("n lll\rA\r".bytes)
-  wait_for(terminal, edit screen, "► A")
-  wait_for(terminal, edit screen, "Couldn't read what was saved. Nothing is saved")
-  quit(child, terminal)
+  game.press("n lll\rA\r")
+  game.wait_for("► A")
+  game.wait_for("Couldn't read what was saved. Nothing is saved")
+  game.quit()
   if io.stat(save_file)?.kind != :pipe { panic("the pipe is gone") }
 }
 
 // A real disk may give a new folder the number of one that was just deleted.
 fn lose_the_folder_to_a_second_game() {
   io.remove(save_file)
-  first = start()
-  terminal = Exec.stream(first, :input) else panic("it has no terminal")
-  var screen = tui.Pane.new(80, 24, 0)
-  wait_for(terminal, edit screen, "► Garden shed")
+  var first = start_game()
   io.remove_tree(save_folder)
 
-  second = start()
-  second_terminal = Exec.stream(second, :input) else panic("it has no terminal")
-  var second_screen = tui.Pane.new(80, 24, 0)
-  wait_for(second_terminal, edit second_screen, "► Garden shed")
-  terminal.add("n lll\rA\r".bytes)
-  wait_for(terminal, edit screen, "Nothing is saved: another game is running.")
-  quit(first, terminal)
-  quit(second, second_terminal)
+  var second = start_game()
+  first.press("n lll\rA\r")
+  first.wait_for("Nothing is saved: another game is running.")
+  first.quit()
+  second.quit()
   if io.exists(save_file) { panic("the first game saved") }
 }
 
