@@ -24,11 +24,18 @@ pub table ticks_per_cell(gear: Gear) -> Ticks {
 }
 
 // `age` is the number of ticks since the cell was last printed.
-pub type Mishap = slump(age: Ticks) | seam(age: Ticks) | spill(is_skippable: Bool) | puddle | clog
+pub type Mishap =
+  | slump(age: Ticks)
+  | seam(age: Ticks)
+  | skippable_spill
+  | unskippable_spill
+  | puddle
+  | clog
 
-// A skip shuts the flow over the next door, window or junction. Once it's past that one, it crosses
-// only those that need no layer.
-pub type Skip = off | armed | crossing(is_past: Bool)
+// A skip shuts the flow over its target, which is the next door, window or junction. Once it's past
+// that one, it crosses only those that need no layer.
+pub type Skip = off | armed | crossing(Stretch)
+pub type Stretch = target | past_target
 
 pub type Job {
   pub readonly plan: Plan,
@@ -236,11 +243,13 @@ pub fn Job.tick(edit self) -> Mishap? {
   }
 
   // A skip that's under way leaves out no needed layer, unless it's still on its first window.
-  claim if old @skip is :crossing(is_past)
+  claim if old @skip is :crossing(stretch)
       and @nozzle.spot != old @nozzle.spot
       and has_room(old self, @nozzle.spot)
       and not @is_open {
-    not is_past and @plan.tile(old @nozzle.spot) is :window and @plan.tile(@nozzle.spot) is :window
+    stretch is :target
+      and @plan.tile(old @nozzle.spot) is :window
+      and @plan.tile(@nozzle.spot) is :window
   }
 
   claim pumps_when_due(old self, self)
@@ -276,10 +285,10 @@ fn Job.follow_skip(edit self, from: Spot) {
   is_skippable = @plan.is_skippable(spot)
   is_same_opening = @plan.tile(spot) is :door | :window and @plan.tile(spot) == @plan.tile(from)
   match @skip {
-    :armed if is_skippable => (@skip, @is_open) = (:crossing(false), false)
+    :armed if is_skippable => (@skip, @is_open) = (:crossing(:target), false)
     :off | :armed => {}
-    :crossing(false) if is_same_opening => {}
-    :crossing(_) if is_skippable and not @needs_layer(spot) => @skip = :crossing(true)
+    :crossing(:target) if is_same_opening => {}
+    :crossing(_) if is_skippable and not @needs_layer(spot) => @skip = :crossing(:past_target)
     :crossing(_) => (@skip, @is_open) = (:off, true)
   }
 }
@@ -290,7 +299,8 @@ fn Job.pump(edit self, has_moved: Bool) -> Mishap? {
 
   if not has_moved or not @needs_layer(@nozzle.spot) {
     @waste_litre()
-    return if has_moved { :spill(@plan.is_skippable(@nozzle.spot)) } else { :puddle }
+    if not has_moved { return :puddle }
+    return if @plan.is_skippable(@nozzle.spot) { :skippable_spill } else { :unskippable_spill }
   }
 
   @mix -= 1
@@ -357,13 +367,13 @@ spec fn works_valve_for_skips_alone(before: Job, after: Job) -> Bool {
   tile = before.plan.tile(spot)
   is_junction = before.plan.is_junction(spot)
   if has_moved and before.skip is :armed and (tile is :door | :window or is_junction) {
-    after.skip == :crossing(false) and not after.is_open
-  } else if has_moved and before.skip is :crossing(is_past) {
-    if not is_past
+    after.skip == :crossing(:target) and not after.is_open
+  } else if has_moved and before.skip is :crossing(stretch) {
+    if stretch is :target
         and (before.plan.tile(before.nozzle.spot), tile) is (:door, :door) | (:window, :window) {
       after.skip == before.skip and not after.is_open
     } else if tile is :door or ((tile is :window or is_junction) and not has_room(before, spot)) {
-      after.skip == :crossing(true) and not after.is_open
+      after.skip == :crossing(:past_target) and not after.is_open
     } else {
       after.skip is :off and after.is_open
     }

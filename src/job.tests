@@ -20,7 +20,7 @@ fn Job.heights(self) -> List<Size> { @stacks[..5].map(stack => stack.height()) }
 test "each cell that the nozzle enters gets a layer, and a doorway gets a spill" {
   var job = corridor()
   job.steer(:east)
-  expect job.run(20) == [:spill(true)]
+  expect job.run(20) == [:skippable_spill]
   expect job.heights() == [0, 1, 1, 0, 1]
   expect job.stacks[2].layers[0].printed_at == 10
   expect (job.wall(), job.waste, job.mix) == (3, 1, 96)
@@ -53,7 +53,7 @@ test "a cell's age runs from its own last layer" {
   job.steer(:east)
   _ = job.run(315)
   job.steer(:west)
-  expect job.run(20) == [:spill(true), :seam(315), :seam(325)]
+  expect job.run(20) == [:skippable_spill, :seam(315), :seam(325)]
   expect job.stacks[0].layers[0].is_sound()
 }
 
@@ -330,7 +330,7 @@ test "a skip can be called off" {
   job.toggle_skip()
   job.toggle_skip()
   job.steer(:east)
-  expect job.run(20) == [:spill(true)]
+  expect job.run(20) == [:skippable_spill]
 }
 
 test "a turn that's waiting doesn't take a skipping nozzle off the wall" {
@@ -357,7 +357,7 @@ test "a second x doesn't end a crossing, but space does" {
   job.toggle_skip()
   expect job.run(5) == [] and job.skip is :crossing(_)
   job.toggle_flow()
-  expect job.skip is :off and job.run(5) == [:spill(true)]
+  expect job.skip is :off and job.run(5) == [:skippable_spill]
 }
 
 test "the nozzle starts on the first wall, and not on the floor, a door or a window" {

@@ -100,9 +100,9 @@ fn warning(mishap: Mishap) -> (Text, Color) {
   match mishap {
     :slump(age) => ("Slump! Back after {age} ticks, and the wall was too soft.", paint.rust)
     :seam(age) => ("Weak seam! Back after {age} ticks, and {bond_limit} is the limit.", paint.frost)
-    :spill(true) =>
+    :skippable_spill =>
       ("Spilled: that cell needs no concrete. Press x before it to skip it.", paint.amber)
-    :spill(false) =>
+    :unskippable_spill =>
       ("Spilled: that cell needs no concrete. Press space to shut the flow.", paint.amber)
     :puddle => ("Standing still with the flow open. Steer, or shut it.", paint.amber)
     :clog => ("Clogged! The flow was shut too long, and the purge costs time and mix.", paint.rust)

@@ -8,8 +8,8 @@ const rooms = Plan("""
 
 fn at(x: Int, y: Int) -> Spot { Spot { x, y } }
 
-fn after_steps(take nozzle: Nozzle, steps: Int, is_flowing: Bool) -> Nozzle {
-  for _ in 0..steps { _ = nozzle.step(rooms, is_flowing) }
+fn after_steps(take nozzle: Nozzle, steps: Int, keeps_to_walls: Bool) -> Nozzle {
+  for _ in 0..steps { _ = nozzle.step(rooms, keeps_to_walls) }
   nozzle
 }
 
