@@ -4,6 +4,8 @@ import ./hose { Hose }
 import ./nozzle { Nozzle }
 import ./plan { Direction, Plan, Spot }
 
+part tick_rules
+
 // One litre makes one layer on one cell.
 pub type Litres = Size
 
@@ -178,83 +180,24 @@ pub fn Job.order_mix(edit self) -> Bool {
   true
 }
 
-// Runs the job for one tick, and returns what went wrong in it.
+// Runs the job for one tick, and returns what went wrong in it. tick_rules.stet spells out each
+// claim.
 pub fn Job.tick(edit self) -> Mishap? {
-  claim if (old self).is_over() { identical(self, old self) } else { @now == old @now + 1 }
-  claim @batch == old @batch and @plan == old @plan and old @mix - 1 <= @mix <= old @mix
-  claim @orders_left == old @orders_left
-
-  // The nozzle moves only at a step, and then by at most one cell, to the one that was foretold.
-  claim if is_step_due(old self) {
-    @nozzle.spot == ((old self).next_spot() else old @nozzle.spot)
-  } else {
-    @nozzle == old @nozzle
-  }
-
-  claim (@nozzle.spot.x - old @nozzle.spot.x).abs() + (@nozzle.spot.y - old @nozzle.spot.y).abs()
-    <= 1
-
-  // A step takes a turn onto a wall, or with no turn waiting follows the wall and keeps its
-  // heading.
-  claim if is_step_due(old self)
-      and (old @nozzle.turn else old @nozzle.heading) is some(way)
-      and @plan.is_track((old @nozzle.spot).toward(way)) {
-    @nozzle == Nozzle { spot: (old @nozzle.spot).toward(way), heading: way }
-  }
-
-  // With the flow open, it never leaves the walls.
-  claim if old @is_open and @plan.is_track(old @nozzle.spot) { @plan.is_track(@nozzle.spot) }
-
-  // The cell that an open nozzle has just entered gets the layer that it needs, stamped with this
-  // tick. Nothing else changes in any wall.
-  claim every i in 0..@stacks.size {
-    if @is_open
-        and @nozzle.spot != old @nozzle.spot
-        and i == @plan.index(@nozzle.spot)
-        and (old @stacks)[i].height() < @plan.tiles[i].layers {
-      is_printed_on((old @stacks)[i], @stacks[i], @now)
-    } else {
-      @stacks[i] == (old @stacks)[i]
-    }
-  }
-
-  // A clear hose counts each tick from the one in which the flow is shut, and only pumping ends the
-  // count. From the 60th on, it clogs if the flow is shut.
-  claim if old @hose is :clear(count) and not (old self).is_over() {
-    if @mix < old @mix or (count == 0 and @is_open) {
-      @hose == :clear(0)
-    } else if count == 59 and not @is_open {
-      @hose == :clogged(40)
-    } else {
-      @hose is :clear(next) and next == min(count + 1, 59)
-    }
-  }
-
-  claim if not (old self).is_over() {
-    @stood_for == if @mix < old @mix or old @hose is :clogged(_) { 0 } else { old @stood_for + 1 }
-  }
-
-  // It never clogs with the flow open, or before the concrete has stood for 3 seconds.
-  claim if old @hose is :clear(_) and @hose is :clogged(_) { not @is_open and @stood_for >= 60 }
-
-  // A purge lasts 40 ticks and then leaves a clear hose.
-  claim if old @hose is :clogged(left) and not (old self).is_over() {
-    if left == 1 { @hose == :clear(0) } else { @hose is :clogged(rest) and rest == left - 1 }
-  }
-
-  // A skip that's under way leaves out no needed layer, unless it's still on its first window.
-  claim if old @skip is :crossing(stretch)
-      and @nozzle.spot != old @nozzle.spot
-      and has_room(old self, @nozzle.spot)
-      and not @is_open {
-    stretch is :target
-      and @plan.tile(old @nozzle.spot) is :window
-      and @plan.tile(@nozzle.spot) is :window
-  }
-
-  claim pumps_when_due(old self, self)
+  claim runs_clock_until_over(old self, self)
+  claim keeps_plan_and_orders(old self, self)
   claim keeps_pace(old self, self)
+  claim moves_only_at_a_step(old self, self)
+  claim follows_walls(old self, self)
+  claim stays_on_walls(old self, self)
+  claim prints_only_where_it_enters(old self, self)
+  claim pumps_when_due(old self, self)
+  claim pumps_at_most_a_litre(old self, self)
+  claim stiffens_until_pumped(old self, self)
+  claim counts_standing_time(old self, self)
+  claim never_clogs_early(old self, self)
+  claim purges_until_clear(old self, self)
   claim works_valve_for_skips_alone(old self, self)
+  claim skips_no_other_layer(old self, self)
 
   if @is_over() { return none }
   @now += 1
@@ -323,61 +266,4 @@ fn damage(stack: Stack, now: Ticks) -> Mishap? {
   if stack.is_too_soft(now) { return :slump(age) }
   if stack.is_too_cold(now) { return :seam(age) }
   none
-}
-
-// The rest is for the claims on `tick`. `before` and `after` are a job on either side of one tick.
-
-// The job isn't over, and its hose isn't being purged.
-spec fn is_running(job: Job) -> Bool { not job.is_over() and job.hose is :clear(_) }
-
-// The nozzle steps in the coming tick, at the speeds that README.md gives.
-spec fn is_step_due(job: Job) -> Bool {
-  is_running(job) and job.since_step + 1 >= [11, 7, 5, 4, 3][job.gear - 1]
-}
-
-// The steps keep the gear's pace, and a purge holds them up.
-spec fn keeps_pace(before: Job, after: Job) -> Bool {
-  counted = if is_running(before) { before.since_step + 1 } else { before.since_step }
-  after.gear == before.gear and after.since_step == if is_step_due(before) { 0 } else { counted }
-}
-
-// An open nozzle pumps a litre at each step, and a purge pumps one in every fourth tick. Nothing
-// else does. The litre is waste unless the nozzle has entered a cell that needs it.
-spec fn pumps_when_due(before: Job, after: Job) -> Bool {
-  is_purged = not before.is_over() and before.hose is :clogged(left) and left % 4 == 0
-  is_poured = is_step_due(before) and after.is_open
-  spot = after.nozzle.spot
-  is_laid = is_poured and spot != before.nozzle.spot and has_room(before, spot)
-  pumped = if is_purged or is_poured { 1 } else { 0 }
-  after.mix == before.mix - pumped
-    and after.waste == before.waste + if is_laid { 0 } else { pumped }
-}
-
-spec fn has_room(job: Job, spot: Spot) -> Bool {
-  i = spot.y * job.plan.width + spot.x
-  job.plan.has(spot) and job.stacks[i].layers.size < job.plan.tiles[i].layers
-}
-
-// A skip shuts the flow on entering a door, a window or a junction, and keeps it shut to the end of
-// that door or window. Once past, it opens the flow on entering any cell but a door, or a finished
-// window or junction. Otherwise the flow stays as the player left it, even through a purge.
-spec fn works_valve_for_skips_alone(before: Job, after: Job) -> Bool {
-  spot = after.nozzle.spot
-  has_moved = spot != before.nozzle.spot
-  tile = before.plan.tile(spot)
-  is_junction = before.plan.is_junction(spot)
-  if has_moved and before.skip is :armed and (tile is :door | :window or is_junction) {
-    after.skip == :crossing(:target) and not after.is_open
-  } else if has_moved and before.skip is :crossing(stretch) {
-    if stretch is :target
-        and (before.plan.tile(before.nozzle.spot), tile) is (:door, :door) | (:window, :window) {
-      after.skip == before.skip and not after.is_open
-    } else if tile is :door or ((tile is :window or is_junction) and not has_room(before, spot)) {
-      after.skip == :crossing(:past_target) and not after.is_open
-    } else {
-      after.skip is :off and after.is_open
-    }
-  } else {
-    after.skip == before.skip and after.is_open == before.is_open
-  }
 }
