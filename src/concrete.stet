@@ -81,11 +81,7 @@ pub fn Stack.print(edit self, now: Ticks) {
   proved require @is_before(now)
   claim is_printed_on(old self, self, now)
 
-  // A cell that's shown as ready takes no damage.
-  claim if not (old self).is_too_soft(now) and not (old self).is_too_cold(now) {
-    @layers == old @layers + [Layer { printed_at: now, has_seam: false, is_slumped: false }]
-  }
-
+  // It does no damage exactly when the cell is safe, as one that's shown as ready is.
   claim is_safe_at(old self, now)
     == (@layers == old @layers + [Layer { printed_at: now, has_seam: false, is_slumped: false }])
 

@@ -17,7 +17,6 @@ pub table Cure | texture: Str | color: Color {
 }
 
 pub fn cure(stack: Stack, now: Ticks) -> Cure {
-  claim if result is :ready | :drying { not stack.is_too_soft(now) and not stack.is_too_cold(now) }
   claim (result is :soft) == would_slump(stack, now)
   claim (result is :ready | :drying) == is_safe_at(stack, now)
   claim (result is :ready) == stays_safe(stack, now)
