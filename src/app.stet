@@ -2,7 +2,7 @@
 import ./board { Board }
 import ./catalog { Catalog }
 import ./concrete { Ticks, ticks_per_second }
-import ./editor { Editor, Naming }
+import ./editor { Editor }
 import ./elevation
 import ./job { Job, Mishap }
 import ./plan { Direction }
@@ -55,12 +55,12 @@ pub fn App.start(edit self) {
   self = clear_site(@catalog, @place, :waiting)
 }
 
-pub fn App.draw_new(edit self) { @open(Editor { board: Board.empty() }) }
+pub fn App.draw_new(edit self) { @open(Editor(Board.empty())) }
 
 // One of the player's houses opens to be changed, and a built-in one as a new copy.
 pub fn App.draw_chosen(edit self) {
   present_name: Text? = if catalog.is_own(@place) { @house_name() } else { none }
-  @open(Editor { board: Board(@catalog.plan(@place)), present_name })
+  @open(Editor(Board(@catalog.plan(@place)), present_name))
 }
 
 // A house that there'd be no room for is refused before any work goes into it.
@@ -81,7 +81,7 @@ pub fn App.save_drawing(edit self) {
       houses.change(@place, naming.typed, naming.plan)
     }
   } catch refusal {
-    editor.mode = :naming(Naming { ..naming, refusal })
+    editor.refuse_name(refusal)
     return
   }
 

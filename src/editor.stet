@@ -10,12 +10,16 @@ pub data Naming { plan: Design, typed: Text, refusal: BadName? = none }
 
 pub type Mode = drawing | naming(Naming) | asking(Exit)
 
-pub data Editor {
-  board: Board,
+pub type Editor {
+  pub board: Board,
+  pub readonly mode: Mode = :drawing,
   // The name of the player's own house that's being changed, or none for a new house or a copy.
-  present_name: Text? = none,
-  mode: Mode = :drawing,
+  present_name: Text?,
   was_refused: Bool = false,
+}
+
+pub fn Editor.new(take board: Board, take present_name: Text? = none) -> Editor {
+  Editor { board, present_name }
 }
 
 pub fn Editor.is_new(self) -> Bool { @present_name is none }
@@ -40,12 +44,24 @@ pub fn Editor.refusal(self) -> Fault? {
   none
 }
 
-pub fn Naming.type_char(edit self, char: Char) {
-  if char is ' '..='~' { @typed.push_char(char) }
-  @refusal = none
+pub fn Editor.type_char(edit self, char: Char) {
+  if edit @mode is :naming(naming) {
+    if char is ' '..='~' { naming.typed.push_char(char) }
+    naming.refusal = none
+  }
 }
 
-pub fn Naming.erase(edit self) {
-  _ = @typed.pop()
-  @refusal = none
+pub fn Editor.erase(edit self) {
+  if edit @mode is :naming(naming) {
+    _ = naming.typed.pop()
+    naming.refusal = none
+  }
 }
+
+pub fn Editor.refuse_name(edit self, refusal: BadName) {
+  if edit @mode is :naming(naming) { naming.refusal = refusal }
+}
+
+pub fn Editor.ask_to_discard(edit self, exit: Exit) { @mode = :asking(exit) }
+
+pub fn Editor.resume_drawing(edit self) { @mode = :drawing }

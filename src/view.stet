@@ -122,17 +122,17 @@ fn handle_deletion(edit app: App) {
 
 fn handle_editor(edit app: App) {
   edit editor = app.editor else return
-  match edit editor.mode {
+  match editor.mode {
     :drawing => {
       handle_board(edit editor.board)
       if ui.is_pressed(:enter) { editor.check() }
       if ui.is_pressed(:escape) { ask_to_leave(edit app, :to_menu) }
       if is_letter_pressed('q') { ask_to_leave(edit app, :quit) }
     }
-    :naming(naming) => match (pressed_key() else return) {
-      :char(char) => naming.type_char(char)
-      :backspace => naming.erase()
-      :escape => editor.mode = :drawing
+    :naming(_) => match (pressed_key() else return) {
+      :char(char) => editor.type_char(char)
+      :backspace => editor.erase()
+      :escape => editor.resume_drawing()
       :enter => app.save_drawing()
       else => {}
     }
@@ -152,7 +152,7 @@ fn handle_board(edit board: Board) {
 // It leaves at once if there's nothing to lose.
 fn ask_to_leave(edit app: App, exit: Exit) {
   if edit app.editor is some(editor) and editor.has_unsaved_work() {
-    editor.mode = :asking(exit)
+    editor.ask_to_discard(exit)
   } else {
     leave(edit app, exit)
   }
@@ -163,7 +163,7 @@ fn handle_asking(edit app: App, exit: Exit) {
   if is_yes {
     leave(edit app, exit)
   } else if edit app.editor is some(editor) {
-    editor.mode = :drawing
+    editor.resume_drawing()
   }
 }
 
