@@ -10,8 +10,11 @@ import ./report { Report }
 
 const notice_ticks = 3 * ticks_per_second
 
+// The screen that's showing.
+pub type Screen = menu(Reply?) | board(Editor) | job(Stage) | report
+
 // A job's clock runs only while it's `printing`.
-pub type Stage = choosing | waiting | printing | paused | finished
+pub type Stage = waiting | printing | paused
 
 // What the menu says back to a key.
 pub type Reply = too_many_houses | not_your_own | confirm_deletion
@@ -22,37 +25,43 @@ pub type App {
   pub readonly catalog: Catalog,
   pub readonly place: Size,  // which house is chosen
   pub readonly job: Job,
-  pub readonly stage: Stage = :choosing,
+  pub readonly screen: Screen,
   pub readonly view_index: Size = 0,  // which side view is showing
   notice: Notice? = none,
   order_refused_at: Ticks? = none,
-  pub readonly reply: Reply? = none,
-  pub editor: Editor? = none,  // the drawing board, while it's open over the menu
 }
   // The job is always for the chosen house as it's drawn now, from the mix that comes with it.
   claim @place < @catalog.size() and @catalog.is_job_for(@place, @job)
 
-pub fn App.new(take catalog: Catalog = Catalog.new()) -> App { clear_site(catalog, 0, :choosing) }
+pub fn App.new(take catalog: Catalog = Catalog.new()) -> App { clear_site(catalog, 0, :menu(none)) }
 
 // Only the houses and their scores carry over from one job to the next.
-fn clear_site(take catalog: Catalog, place: Size, stage: Stage) -> App {
+fn clear_site(take catalog: Catalog, place: Size, take screen: Screen) -> App {
   require place < catalog.size()
 
-  App { job: catalog.job(place), catalog, place, stage }
+  App { job: catalog.job(place), catalog, place, screen }
 }
 
 pub fn App.house_name(self) -> Text { @catalog.name(@place) }
 
+// The player works on the editor directly, while the board is open.
+pub fn App.editor(self) -> edit Editor? {
+  if edit @screen is :board(editor) { editor } else { none }
+}
+
+// Gives up the job, the drawing or the question that's showing.
+pub fn App.back_to_menu(edit self) { self = clear_site(@catalog, @place, :menu(none)) }
+
 // Shows the menu, and moves this many places down it.
 pub fn App.choose(edit self, step: Int) {
-  self = clear_site(@catalog, (@place + step).floor_mod(@catalog.size()), :choosing)
+  self = clear_site(@catalog, (@place + step).floor_mod(@catalog.size()), :menu(none))
 }
 
 pub fn App.start(edit self) {
   // Nothing that was ordered carries over.
   claim @job.mix == @job.batch and @job.orders_left == 3
 
-  self = clear_site(@catalog, @place, :waiting)
+  self = clear_site(@catalog, @place, :job(:waiting))
 }
 
 pub fn App.draw_new(edit self) { @open(Editor(Board.empty())) }
@@ -65,14 +74,18 @@ pub fn App.draw_chosen(edit self) {
 
 // A house that there'd be no room for is refused before any work goes into it.
 fn App.open(edit self, take editor: Editor) {
-  if editor.is_new() and @catalog.is_full() { @reply = :too_many_houses } else { @editor = editor }
+  @screen = if editor.is_new() and @catalog.is_full() {
+    :menu(:too_many_houses)
+  } else {
+    :board(editor)
+  }
 }
 
 // Saves the drawing under the name that's been typed and chooses it, or refuses the name.
 pub fn App.save_drawing(edit self) {
-  edit editor = @editor else return
-  :naming(naming) = editor.mode else return
   var houses = copy @catalog
+  edit editor = @editor() else return
+  :naming(naming) = editor.mode else return
   is_new = editor.is_new()
   {
     if is_new {
@@ -85,24 +98,24 @@ pub fn App.save_drawing(edit self) {
     return
   }
 
-  self = clear_site(houses, if is_new { houses.size() - 1 } else { @place }, :choosing)
+  self = clear_site(houses, if is_new { houses.size() - 1 } else { @place }, :menu(none))
 }
 
 pub fn App.ask_to_delete(edit self) {
-  @reply = if catalog.is_own(@place) { :confirm_deletion } else { :not_your_own }
+  @screen = :menu(if catalog.is_own(@place) { :confirm_deletion } else { :not_your_own })
 }
 
 // Deletes the chosen house, which is one of the player's, and chooses its neighbor.
 pub fn App.delete_chosen(edit self) {
   var houses = copy @catalog
   houses.delete(@place)
-  self = clear_site(houses, min(@place, houses.size() - 1), :choosing)
+  self = clear_site(houses, min(@place, houses.size() - 1), :menu(none))
 }
 
 // Steering also starts the clock.
 pub fn App.steer(edit self, way: Direction) {
   @job.steer(way)
-  @stage = :printing
+  @screen = :job(:printing)
 }
 
 pub fn App.toggle_flow(edit self) { @job.toggle_flow() }
@@ -115,22 +128,22 @@ pub fn App.shift_down(edit self) { @job.shift_down() }
 
 pub fn App.order_mix(edit self) {
   // An order doesn't start the clock or end a pause.
-  claim @stage == old @stage
+  claim identical(@screen, old @screen)
 
   if not @job.order_mix() { @order_refused_at = @job.now }
 }
 
 pub fn App.toggle_pause(edit self) {
-  @stage = match @stage {
-    :printing => :paused
-    :paused => :printing
-    :choosing | :waiting | :finished => @stage
+  match @screen {
+    :job(:printing) => @screen = :job(:paused)
+    :job(:paused) => @screen = :job(:printing)
+    :job(:waiting) | :menu(_) | :board(_) | :report => {}
   }
 }
 
 pub fn App.tick(edit self) {
   // The report comes up exactly when the job is over.
-  claim @stage == if @job.is_over() { :finished } else { old @stage }
+  claim if @job.is_over() { @screen is :report } else { identical(@screen, old @screen) }
 
   // A house's best score changes only when that house is finished with a better one.
   claim every place in 0..@catalog.size() {
@@ -148,7 +161,7 @@ pub fn App.tick(edit self) {
 
   if @job.tick() is some(mishap) { @notice = Notice { mishap, at: @job.now } }
   if @job.is_over() {
-    @stage = :finished
+    @screen = :report
     @catalog.record(@place, @job)
   }
 }

@@ -1,19 +1,19 @@
 // The screen while a house is being printed: the site, the gauges beside it, and a message.
 import extra/tui { Color, Frame }
-import ./app { App }
+import ./app { App, Stage }
 import ./concrete { bond_limit }
 import ./hose { Hose, clog_ticks }
 import ./job { Job, Mishap, Skip, max_orders, order_litres }
 import ./paint { ink, panel_column }
 import ./top_view
 
-pub fn draw(edit screen: Frame, app: App) {
+pub fn draw(edit screen: Frame, app: App, stage: Stage) {
   screen.put(1, 0, app.house_name(), paint.heading)
   top_view.draw(edit screen, app.job)
   draw_gauges(edit screen, app.job)
   draw_orders(edit screen, app)
 
-  (text, color) = message(app)
+  (text, color) = message(app, stage)
   screen.put(1, 21, text, ink(color))
   top_view.draw_legend(edit screen, 22)
   paint.key_help(edit screen, [
@@ -87,12 +87,12 @@ fn draw_cell_ahead(edit screen: Frame, job: Job) {
   paint.bar(edit screen, 16, min(age, bond_limit), bond_limit, state.color)
 }
 
-fn message(app: App) -> (Text, Color) {
-  if app.stage is :waiting {
+fn message(app: App, stage: Stage) -> (Text, Color) {
+  if stage is :waiting {
     return ("Set off with an arrow key. Come back to each cell while it's green.", paint.chalk)
   }
 
-  if app.stage is :paused { return ("Paused. Press p or steer to go on.", paint.chalk) }
+  if stage is :paused { return ("Paused. Press p or steer to go on.", paint.chalk) }
   if app.recent_mishap() is some(mishap) { warning(mishap) } else { ("", paint.gray) }
 }
 

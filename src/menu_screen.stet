@@ -25,22 +25,22 @@ const instructions = """
   Press x to skip the next door, window or junction without printing on it.
   """
 
-pub fn draw(edit screen: Frame, app: App) {
+pub fn draw(edit screen: Frame, app: App, reply: Reply?) {
   screen.put(0, 1, banner.pad_end(paint.screen_columns), banner_style)
   for row, line in instructions.lines() { screen.put(3, 3 + row, line, paint.plain) }
   draw_list(edit screen, app)
   draw_preview(edit screen, app.job.plan)
-  if app.reply is some(reply) {
-    screen.put(3, 22, reply_text(reply, app.house_name()), ink(paint.rust))
+  if reply is some(given) {
+    screen.put(3, 22, reply_text(given, app.house_name()), ink(paint.rust))
   } else {
     screen.put(3, 22, hint(app), ink(paint.amber))
   }
 
-  paint.key_help(edit screen, keys(app))
+  paint.key_help(edit screen, keys(app, reply))
 }
 
-fn keys(app: App) -> List<(Str, Str)> {
-  if app.reply is some(:confirm_deletion) { return [("y", "delete"), ("any other key", "keep it")] }
+fn keys(app: App, reply: Reply?) -> List<(Str, Str)> {
+  if reply is some(:confirm_deletion) { return [("y", "delete"), ("any other key", "keep it")] }
 
   var shown: List<(Str, Str)> = [("↑↓", "choose"), ("enter", "print it"), ("n", "new")]
   shown.append(

@@ -51,9 +51,9 @@ pub fn Player.wait_unseen(edit self, ticks: Int) {
   }
 }
 
-pub fn Player.is_printing(self) -> Bool { @app.stage is :printing }
+pub fn Player.is_printing(self) -> Bool { @app.screen is :job(:printing) }
 
-pub fn Player.has_finished(self) -> Bool { @app.stage is :finished }
+pub fn Player.has_finished(self) -> Bool { @app.screen is :report }
 
 // Reading the screen.
 

@@ -33,7 +33,7 @@ pub fn show(edit app: App, warning: Str = "") {
 
 // Quitting is all that the player can do here, and it still asks before it loses a drawing.
 fn show_too_small(edit app: App) {
-  if app.editor?.mode is some(:asking(exit)) {
+  if app.editor()?.mode is some(:asking(exit)) {
     handle_asking(edit app, exit)
     ui.text(board_screen.question)
   } else {
@@ -44,15 +44,15 @@ fn show_too_small(edit app: App) {
 
 fn draw(app: App, warning: Str) -> Frame {
   var screen = paint.blank_screen()
-  match app.stage {
-    :choosing if app.editor is some(editor) => board_screen.draw(edit screen, editor)
-    :choosing => menu_screen.draw(edit screen, app)
-    :waiting | :printing | :paused => job_screen.draw(edit screen, app)
-    :finished => report_screen.draw(edit screen, app)
+  match app.screen {
+    :menu(reply) => menu_screen.draw(edit screen, app, reply)
+    :board(editor) => board_screen.draw(edit screen, editor)
+    :job(stage) => job_screen.draw(edit screen, app, stage)
+    :report => report_screen.draw(edit screen, app)
   }
 
   // The menu leaves its top row free, and the other screens the row above their message.
-  row = if app.stage is :choosing and app.editor is none { 0 } else { 20 }
+  row = if app.screen is :menu(_) { 0 } else { 20 }
   screen.put(1, row, warning, paint.ink(paint.rust))
   screen
 }
@@ -62,7 +62,7 @@ fn handle_events(edit app: App) {
   // tick.
   claim is_cleared(app)
     or is_same_work(old app.job, app.job)
-    or (app.stage is :printing | :finished
+    or (app.screen is :job(:printing) | :report
       and app.job.now == old app.job.now + 1
       and app.job.plan == old app.job.plan)
 
@@ -70,26 +70,24 @@ fn handle_events(edit app: App) {
   claim if app.job.now > old app.job.now { ui.every returned true }
 
   // Only the job screen takes orders, and never the menu, the board or the report.
-  claim if app.job.orders_left < old app.job.orders_left {
-    old app.stage is :waiting | :printing | :paused
-  }
+  claim if app.job.orders_left < old app.job.orders_left { old app.screen is :job(_) }
 
-  match app.stage {
-    :choosing if app.editor is not none => return handle_editor(edit app)
-    :choosing if app.reply is some(:confirm_deletion) => return handle_deletion(edit app)
-    :choosing => handle_menu(edit app)
-    :waiting | :printing | :paused => handle_driving(edit app)
-    :finished => handle_report(edit app)
+  match app.screen {
+    :board(_) => return handle_editor(edit app)
+    :menu(some(:confirm_deletion)) => return handle_deletion(edit app)
+    :menu(_) => handle_menu(edit app)
+    :job(_) => handle_driving(edit app)
+    :report => handle_report(edit app)
   }
 
   if is_letter_pressed('q') { ui.quit() }
   if is_letter_pressed('r') { app.start() }
-  if ui.is_pressed(:escape) { app.choose(0) }
-  if app.stage is :printing and ui.every("tick", tick_time) { app.tick() }
+  if ui.is_pressed(:escape) { app.back_to_menu() }
+  if app.screen is :job(:printing) and ui.every("tick", tick_time) { app.tick() }
 }
 
 spec fn is_cleared(app: App) -> Bool {
-  app.stage is :choosing | :waiting
+  app.screen is :menu(_) | :board(_) | :job(:waiting)
     and app.job.now == 0
     and app.job.mix == app.job.batch
     and app.job.orders_left == 3
@@ -117,11 +115,11 @@ fn handle_menu(edit app: App) {
 
 fn handle_deletion(edit app: App) {
   is_yes = pressed_answer() else return
-  if is_yes { app.delete_chosen() } else { app.choose(0) }
+  if is_yes { app.delete_chosen() } else { app.back_to_menu() }
 }
 
 fn handle_editor(edit app: App) {
-  edit editor = app.editor else return
+  edit editor = app.editor() else return
   match editor.mode {
     :drawing => {
       handle_board(edit editor.board)
@@ -151,7 +149,7 @@ fn handle_board(edit board: Board) {
 
 // It leaves at once if there's nothing to lose.
 fn ask_to_leave(edit app: App, exit: Exit) {
-  if edit app.editor is some(editor) and editor.has_unsaved_work() {
+  if edit app.editor() is some(editor) and editor.has_unsaved_work() {
     editor.ask_to_discard(exit)
   } else {
     leave(edit app, exit)
@@ -162,14 +160,14 @@ fn handle_asking(edit app: App, exit: Exit) {
   is_yes = pressed_answer() else return
   if is_yes {
     leave(edit app, exit)
-  } else if edit app.editor is some(editor) {
+  } else if edit app.editor() is some(editor) {
     editor.resume_drawing()
   }
 }
 
 fn leave(edit app: App, exit: Exit) {
   match exit {
-    :to_menu => app.choose(0)
+    :to_menu => app.back_to_menu()
     :quit => ui.quit()
   }
 }

@@ -24,10 +24,10 @@ test "any keys leave a screen that can be drawn" (house: u8, choices: [u8; 40]) 
 
     // Some of these jobs run to their end.
     player.wait_unseen(choice)
-    expect player.look().contains(match player.app.editor?.mode {
+    expect player.look().contains(match player.app.editor()?.mode {
       some(:naming(_)) => "esc board"
       some(:asking(_)) => "y discard"
-      none if player.app.reply is some(:confirm_deletion) => "y delete"
+      none if player.app.screen is :menu(some(:confirm_deletion)) => "y delete"
       else => "q quit"
     })
   }
