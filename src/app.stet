@@ -19,7 +19,10 @@ pub type Stage = waiting | printing | paused
 // What the menu says back to a key.
 pub type Reply = too_many_houses | not_your_own | confirm_deletion
 
-data Notice { mishap: Mishap, at: Ticks }
+pub type Refusal = no_orders_left
+
+// Something that the player is told of, for 3 seconds of the job's clock.
+data Notice<T> { about: T, at: Ticks }
 
 pub type App {
   pub readonly catalog: Catalog,
@@ -27,8 +30,8 @@ pub type App {
   pub readonly job: Job,
   pub readonly screen: Screen,
   pub readonly view_index: Size = 0,  // which side view is showing
-  notice: Notice? = none,
-  order_refused_at: Ticks? = none,
+  mishap: Notice<Mishap>? = none,
+  refusal: Notice<Refusal>? = none,
 }
   // The job is always for the chosen house as it's drawn now, from the mix that comes with it.
   claim @place < @catalog.size() and @catalog.is_job_for(@place, @job)
@@ -130,7 +133,7 @@ pub fn App.order_mix(edit self) {
   // An order doesn't start the clock or end a pause.
   claim identical(@screen, old @screen)
 
-  if not @job.order_mix() { @order_refused_at = @job.now }
+  if not @job.order_mix() { @refusal = Notice { about: :no_orders_left, at: @job.now } }
 }
 
 pub fn App.toggle_pause(edit self) {
@@ -159,22 +162,19 @@ pub fn App.tick(edit self) {
     == ((old @catalog).is_approved(@place)
       or (catalog.is_own(@place) and catalog.earns_approval(@job)))
 
-  if @job.tick() is some(mishap) { @notice = Notice { mishap, at: @job.now } }
+  if @job.tick() is some(mishap) { @mishap = Notice { about: mishap, at: @job.now } }
   if @job.is_over() {
     @screen = :report
     @catalog.record(@place, @job)
   }
 }
 
-// Returns the latest mishap, for a few seconds after it.
-pub fn App.recent_mishap(self) -> Mishap? {
-  notice = try @notice
-  if @job.now - notice.at < notice_ticks { notice.mishap } else { none }
-}
+pub fn App.recent_mishap(self) -> Mishap? { recent(@mishap, @job.now) }
 
-// This too is true for a few seconds.
-pub fn App.was_order_refused(self) -> Bool {
-  @order_refused_at is some(at) and @job.now - at < notice_ticks
+pub fn App.recent_refusal(self) -> Refusal? { recent(@refusal, @job.now) }
+
+fn recent<T: Plain>(notice: Notice<T>?, now: Ticks) -> T? {
+  if notice is some(given) and now - given.at < notice_ticks { given.about } else { none }
 }
 
 // Moves forward or back through the side views, which go round in a circle.

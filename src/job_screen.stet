@@ -46,7 +46,7 @@ fn draw_gauges(edit screen: Frame, job: Job) {
 fn draw_orders(edit screen: Frame, app: App) {
   paint.reading(edit screen, 18, "Orders left", "{app.job.orders_left}")
   _ = paint.swatch(edit screen, panel_column, 19, "m", paint.heading, "order {order_litres} L more")
-  if app.was_order_refused() {
+  if app.recent_refusal() is some(:no_orders_left) {
     screen.put(
       1,
       1,
