@@ -2,7 +2,7 @@
 import extra/tui { Frame, Style }
 import ./board { Board }
 import ./editor { Editor, Naming }
-import ./paint { cell_columns, cell_rows, ink }
+import ./paint { cell_columns, ink, legend_row, message_row, put_cell }
 import ./plan { Spot, Tile }
 
 pub const question = "Discard your changes? Press y to discard them, or any other key to go back."
@@ -20,7 +20,10 @@ pub fn draw(edit screen: Frame, editor: Editor) {
   draw_legend(edit screen)
   match editor.mode {
     :drawing => {
-      if editor.refusal() is some(fault) { screen.put(1, 21, fault.message, ink(paint.rust)) }
+      if editor.refusal() is some(fault) {
+        screen.put(1, message_row, fault.message, ink(paint.rust))
+      }
+
       paint.key_help(edit screen, [
         ("←↑↓→", "move"),
         ("1-4", "pen"),
@@ -36,7 +39,7 @@ pub fn draw(edit screen: Frame, editor: Editor) {
       paint.key_help(edit screen, [("enter", "save"), ("backspace", "erase"), ("esc", "board")])
     }
     :asking(_) => {
-      screen.put(1, 21, question, ink(paint.amber))
+      screen.put(1, message_row, question, ink(paint.amber))
       paint.key_help(edit screen, [("y", "discard"), ("any other key", "keep drawing")])
     }
   }
@@ -46,9 +49,9 @@ pub fn draw(edit screen: Frame, editor: Editor) {
 fn draw_name(edit screen: Frame, naming: Naming) {
   is_cut = naming.typed.size > name_columns
   shown = if is_cut { "…{naming.typed.last_bytes(name_columns - 1)}" } else { naming.typed }
-  screen.put(1, 21, "Name: {shown}_", paint.heading)
+  screen.put(1, message_row, "Name: {shown}_", paint.heading)
   if naming.refusal is some(refusal) {
-    screen.put(name_columns + 10, 21, refusal.message, ink(paint.rust))
+    screen.put(name_columns + 10, message_row, refusal.message, ink(paint.rust))
   }
 }
 
@@ -64,12 +67,19 @@ fn draw_cells(edit screen: Frame, board: Board) {
   for y in 0..board.drawing.depth {
     for x in 0..board.drawing.width {
       (top, bottom, style) = cell(board.drawing.tile(Spot { x, y }))
-      put_cell(edit screen, Spot { x, y }, 0, [top, bottom], style)
+      put_cell(edit screen, board.drawing, Spot { x, y }, [top, bottom], style)
     }
   }
 
   if board.drawing.start() is some(start) {
-    put_cell(edit screen, start, 1, [start_mark], ink(paint.chalk, paint.red))
+    put_cell(
+      edit screen,
+      board.drawing,
+      start,
+      [start_mark],
+      ink(paint.chalk, paint.red),
+      indent: 1,
+    )
   }
 
   // The cursor takes the corners of its cell, so that the middle still shows what's there.
@@ -80,14 +90,8 @@ fn draw_cells(edit screen: Frame, board: Board) {
   }
 
   style = Style { ..ink(paint.amber), bold: true }
-  put_cell(edit screen, board.cursor, 0, left, style)
-  put_cell(edit screen, board.cursor, cell_columns - 1, right, style)
-}
-
-fn put_cell(edit screen: Frame, spot: Spot, indent: Int, rows: [Str], style: Style) {
-  for row, text in rows {
-    screen.put(1 + spot.x * cell_columns + indent, 2 + spot.y * cell_rows + row, text, style)
-  }
+  put_cell(edit screen, board.drawing, board.cursor, left, style)
+  put_cell(edit screen, board.drawing, board.cursor, right, style, indent: cell_columns - 1)
 }
 
 fn draw_readings(edit screen: Frame, board: Board) {
@@ -105,14 +109,14 @@ fn draw_legend(edit screen: Frame) {
   var column = 1
   for i, pen in pens {
     (sample, _, style) = cell(pen)
-    screen.put(column, 22, "{i + 1}", paint.heading)
-    column = paint.swatch(edit screen, column + 2, 22, sample, style, pen.name)
+    screen.put(column, legend_row, "{i + 1}", paint.heading)
+    column = paint.swatch(edit screen, column + 2, legend_row, sample, style, pen.name)
   }
 
   _ = paint.swatch(
     edit screen,
     column,
-    22,
+    legend_row,
     start_mark,
     ink(paint.chalk, paint.red),
     "nozzle starts",

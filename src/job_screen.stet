@@ -14,8 +14,8 @@ pub fn draw(edit screen: Frame, app: App, stage: Stage) {
   draw_orders(edit screen, app)
 
   (text, color) = message(app, stage)
-  screen.put(1, 21, text, ink(color))
-  top_view.draw_legend(edit screen, 22)
+  screen.put(1, paint.message_row, text, ink(color))
+  top_view.draw_legend(edit screen)
   paint.key_help(edit screen, [
     ("←↑↓→", "go"),
     ("space", "flow"),
@@ -93,10 +93,10 @@ fn message(app: App, stage: Stage) -> (Text, Color) {
   }
 
   if stage is :paused { return ("Paused. Press p or steer to go on.", paint.chalk) }
-  if app.recent_mishap() is some(mishap) { warning(mishap) } else { ("", paint.gray) }
+  if app.recent_mishap() is some(mishap) { mishap_message(mishap) } else { ("", paint.gray) }
 }
 
-fn warning(mishap: Mishap) -> (Text, Color) {
+fn mishap_message(mishap: Mishap) -> (Text, Color) {
   match mishap {
     :slump(age) => ("Slump! Back after {age} ticks, and the wall was too soft.", paint.rust)
     :seam(age) => ("Weak seam! Back after {age} ticks, and {bond_limit} is the limit.", paint.frost)

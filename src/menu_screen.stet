@@ -14,6 +14,11 @@ const banner_style = Style { ..ink(paint.night, paint.cement), bold: true }
 const list_top = 13
 const list_rows = 7
 
+// The list and the preview reach the row where other screens have a warning, so here that's at the
+// top. The menu has no legend, and its message takes that row.
+pub const warning_row = 0
+const message_row = paint.legend_row
+
 const instructions = """
   Steer the nozzle round the plan until the walls are {wall_layers} layers high.
 
@@ -31,9 +36,9 @@ pub fn draw(edit screen: Frame, app: App, reply: Reply?) {
   draw_list(edit screen, app)
   draw_preview(edit screen, app.job.plan)
   if reply is some(given) {
-    screen.put(3, 22, reply_text(given, app.house_name()), ink(paint.rust))
+    screen.put(3, message_row, reply_text(given, app.house_name()), ink(paint.rust))
   } else {
-    screen.put(3, 22, hint(app), ink(paint.amber))
+    screen.put(3, message_row, hint(app), ink(paint.amber))
   }
 
   paint.key_help(edit screen, keys(app, reply))

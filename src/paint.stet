@@ -1,13 +1,24 @@
-// The colors and sizes that the screens share. Everything that a color says is also said by a
+// The colors and the layout that the screens share. Everything that a color says is also said by a
 // symbol, so that the game can be played without color.
 import extra/tui { Color, Frame, Style }
+import ./plan { Plan, Spot, max_depth, max_width }
 
 pub const screen_columns = 80
 pub const screen_rows = 24
 
 // One cell of a plan takes this many characters, which looks about square.
 pub const cell_columns = 4
-pub const cell_rows = 2
+const cell_rows = 2
+
+// From the top down, a screen has its title, a site with room for the largest plan, a warning about
+// saving, a message, a legend and its keys. The menu differs, as menu_screen.stet says.
+const site_row = 2
+pub const warning_row = site_row + max_depth * cell_rows
+pub const message_row = warning_row + 1
+pub const legend_row = message_row + 1
+const keys_row = legend_row + 1
+
+expect keys_row == screen_rows - 1
 
 // The panel of gauges, at the right of the screen.
 pub const panel_column = 60
@@ -43,13 +54,30 @@ pub fn blank_screen() -> Frame {
   screen
 }
 
+// Returns where a row of this many cells begins, so that it's in the middle of the site.
+pub fn first_column(cells: Int) -> Int { 1 + (max_width - cells) * cell_columns / 2 }
+
+// Draws these rows on one cell of a plan, which is in the middle of the site.
+pub fn put_cell(
+  edit screen: Frame,
+  plan: Plan,
+  spot: Spot,
+  rows: [Str],
+  style: Style,
+  indent: Int = 0,
+) {
+  left = first_column(plan.width) + spot.x * cell_columns
+  top = site_row + (max_depth - plan.depth) * cell_rows / 2 + spot.y * cell_rows
+  for row, text in rows { screen.put(left + indent, top + row, text, style) }
+}
+
 // Lists keys and what they do, on the bottom row.
 pub fn key_help(edit screen: Frame, keys: [(Str, Str)]) {
   var column = 1
   for (key, action) in keys {
-    screen.put(column, screen_rows - 1, key, heading)
+    screen.put(column, keys_row, key, heading)
     column += key.char_count() + 1
-    screen.put(column, screen_rows - 1, action, faint)
+    screen.put(column, keys_row, action, faint)
     column += action.char_count() + 2
   }
 }

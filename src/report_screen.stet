@@ -19,8 +19,8 @@ pub fn draw(edit screen: Frame, app: App) {
   findings = Report(app.job)
   draw_findings(edit screen, findings, app.job)
   ending = if app.job.is_complete() { "The walls are up." } else { "The mix ran out." }
-  screen.put(1, 21, "{ending} {report.verdict(app.job).text}", paint.plain)
-  side_view.draw_legend(edit screen, 22)
+  screen.put(1, paint.message_row, "{ending} {report.verdict(app.job).text}", paint.plain)
+  side_view.draw_legend(edit screen)
   paint.key_help(edit screen, [
     ("←→", "more views"),
     ("enter", "next house"),

@@ -3,14 +3,14 @@ import extra/tui { Color, Frame, Style }
 import ./concrete { Layer, Stack }
 import ./elevation { Elevation }
 import ./job { Job }
-import ./paint { cell_columns, ink }
+import ./paint { cell_columns, ink, legend_row }
 import ./plan { Tile, max_width, wall_layers }
 
 // A layer is two rows high, or one if it has slumped.
 const layer_rows = 2
 const wall_rows = wall_layers * layer_rows
 const roof_rows = 4
-const ground_row = 19
+const ground_row = paint.warning_row - 1
 
 const slump_style = ink(paint.night, paint.rust)
 const seam_style = Style { ..ink(paint.chalk, paint.blueprint), bold: true }
@@ -20,7 +20,7 @@ data Course { text: Text, style: Style }
 
 pub fn draw(edit screen: Frame, job: Job, view: Elevation) {
   sights = view.sights(job.plan)
-  left = 1 + (max_width - sights.size) * cell_columns / 2
+  left = paint.first_column(sights.size)
   for across, sight in sights {
     seen = sight else continue
     shade = if seen.distance == 0 { paint.cement } else { paint.gray }
@@ -37,11 +37,12 @@ pub fn draw(edit screen: Frame, job: Job, view: Elevation) {
   screen.put(0, ground_row, "\"'".repeat(max_width * 2 + 1), ink(paint.green, paint.grass))
 }
 
-pub fn draw_legend(edit screen: Frame, row: Int) {
-  var column = paint.swatch(edit screen, 1, row, "▁▁▁▁", ink(paint.slate, paint.cement), "sound")
-  column = paint.swatch(edit screen, column, row, "≈≈≈≈", slump_style, "slump")
-  column = paint.swatch(edit screen, column, row, "╍╍╍╍", seam_style, "weak seam")
-  _ = paint.swatch(edit screen, column, row, "· · ", paint.faint, "never printed")
+pub fn draw_legend(edit screen: Frame) {
+  var column =
+    paint.swatch(edit screen, 1, legend_row, "▁▁▁▁", ink(paint.slate, paint.cement), "sound")
+  column = paint.swatch(edit screen, column, legend_row, "≈≈≈≈", slump_style, "slump")
+  column = paint.swatch(edit screen, column, legend_row, "╍╍╍╍", seam_style, "weak seam")
+  _ = paint.swatch(edit screen, column, legend_row, "· · ", paint.faint, "never printed")
 }
 
 // Returns a cell's rows, from the ground up. A wall that has slumped falls short of the roof.

@@ -2,11 +2,11 @@
 import extra/tui { Color, Frame, Style }
 import ./concrete { Stack, Ticks, is_safe_at, ticks_per_second, would_slump }
 import ./job { Job }
-import ./paint { cell_columns, cell_rows, ink }
-import ./plan { Direction, Plan, Spot, max_depth, max_width }
+import ./paint { ink, legend_row }
+import ./plan { Direction, Plan, Spot }
 
 // A cell is shown as drying for this long before it goes cold.
-const warning_ticks = 3 * ticks_per_second
+const drying_ticks = 3 * ticks_per_second
 
 // How a printed cell would take another layer.
 pub table Cure | texture: Str | color: Color {
@@ -29,7 +29,7 @@ pub fn cure(stack: Stack, now: Ticks) -> Cure {
 
   if stack.is_too_soft(now) { return :soft }
   if stack.is_too_cold(now) { return :cold }
-  if stack.is_too_cold(now + warning_ticks) { :drying } else { :ready }
+  if stack.is_too_cold(now + drying_ticks) { :drying } else { :ready }
 }
 
 // A layer does no damage if it comes at any tick in the next 3 seconds. The nozzle always arrives
@@ -46,27 +46,29 @@ pub fn draw(edit screen: Frame, job: Job) {
   put_patch(edit screen, job.plan, job.nozzle.spot, nozzle_patch(job))
 }
 
-pub fn draw_legend(edit screen: Frame, row: Int) {
+pub fn draw_legend(edit screen: Frame) {
   var column = 1
   for state in Cure.all {
-    column =
-      paint.swatch(edit screen, column, row, state.texture[1..3], on(state.color), state.name)
+    column = paint.swatch(
+      edit screen,
+      column,
+      legend_row,
+      state.texture[1..3],
+      on(state.color),
+      state.name,
+    )
   }
 
-  column = paint.swatch(edit screen, column, row, "==", on(paint.cement), "done")
-  column = paint.swatch(edit screen, column, row, "≈", paint.plain, "slump")
-  column = paint.swatch(edit screen, column, row, "╍", paint.plain, "seam")
-  _ = paint.swatch(edit screen, column, row, "□", paint.plain, "sill")
+  column = paint.swatch(edit screen, column, legend_row, "==", on(paint.cement), "done")
+  column = paint.swatch(edit screen, column, legend_row, "≈", paint.plain, "slump")
+  column = paint.swatch(edit screen, column, legend_row, "╍", paint.plain, "seam")
+  _ = paint.swatch(edit screen, column, legend_row, "□", paint.plain, "sill")
 }
 
 fn on(background: Color) -> Style { ink(paint.night, background) }
 
-// The plan is centered in the room that the largest one would take.
 fn put_patch(edit screen: Frame, plan: Plan, spot: Spot, patch: Patch) {
-  column = 1 + (max_width - plan.width) * cell_columns / 2 + spot.x * cell_columns
-  row = 2 + (max_depth - plan.depth) * cell_rows / 2 + spot.y * cell_rows
-  screen.put(column, row, patch.top, patch.style)
-  screen.put(column, row + 1, patch.bottom, patch.style)
+  paint.put_cell(edit screen, plan, spot, [patch.top[..], patch.bottom[..]], patch.style)
 }
 
 fn patch_at(job: Job, spot: Spot) -> Patch {

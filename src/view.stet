@@ -51,8 +51,7 @@ fn draw(app: App, warning: Str) -> Frame {
     :report => report_screen.draw(edit screen, app)
   }
 
-  // The menu leaves its top row free, and the other screens the row above their message.
-  row = if app.screen is :menu(_) { 0 } else { 20 }
+  row = if app.screen is :menu(_) { menu_screen.warning_row } else { paint.warning_row }
   screen.put(1, row, warning, paint.ink(paint.rust))
   screen
 }
