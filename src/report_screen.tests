@@ -1,4 +1,47 @@
-import ./playing { at_house, down, left, right, up, with_square }
+import ./playing { Player, at_house, down, left, right, up, with_square }
+
+const first_report = [
+  ` Garden shed, from the south (1 of 4)                       Sound      100% ★★★`,
+  "",
+  `                                                            Slumps            0`,
+  `              ▟╰╯╰╯╰╯╰╯╰╯╰╯╰╯╰╯╰╯╰╯╰╯╰╯╰╯╰╯▙                Weak seams        0`,
+  `            ▟╰╯╰╯╰╯╰╯╰╯╰╯╰╯╰╯╰╯╰╯╰╯╰╯╰╯╰╯╰╯╰╯▙              Never printed     0`,
+  `          ▟╰╯╰╯╰╯╰╯╰╯╰╯╰╯╰╯╰╯╰╯╰╯╰╯╰╯╰╯╰╯╰╯╰╯╰╯▙`,
+  `        ▟╰╯╰╯╰╯╰╯╰╯╰╯╰╯╰╯╰╯╰╯╰╯╰╯╰╯╰╯╰╯╰╯╰╯╰╯╰╯╰╯▙          Wall          160 L`,
+  `         ████████████────────████████████████████           Waste          20 L`,
+  `         ▁▁▁▁▁▁▁▁▁▁▁▁────────▁▁▁▁▁▁▁▁▁▁▁▁▁▁▁▁▁▁▁▁           Pumped        180 L`,
+  `         ████████████ │ │ │ │████████████████████           Ordered         0 L`,
+  `         ▁▁▁▁▁▁▁▁▁▁▁▁ │ │ │ │▁▁▁▁▁▁▁▁▁▁▁▁▁▁▁▁▁▁▁▁`,
+  `         ████████████ │ │ │ │████████████████████             ░░░░░░░░░░`,
+  `         ▁▁▁▁▁▁▁▁▁▁▁▁ │ │ │ │▁▁▁▁▁▁▁▁▁▁▁▁▁▁▁▁▁▁▁▁             ░        ░`,
+  `         ████████████ │ │ │ │████████████████████             ░        ░`,
+  `         ▁▁▁▁▁▁▁▁▁▁▁▁ │ │ │ │▁▁▁▁▁▁▁▁▁▁▁▁▁▁▁▁▁▁▁▁             ░        ░`,
+  `         ████████████ │ │ │ │████████████████████             ░        ░`,
+  `         ▁▁▁▁▁▁▁▁▁▁▁▁ │ │ │ │▁▁▁▁▁▁▁▁▁▁▁▁▁▁▁▁▁▁▁▁             ░        ░`,
+  `         ████████████ │ │ │ │████████████████████             ██████████`,
+  `         ▁▁▁▁▁▁▁▁▁▁▁▁ │ │ │ │▁▁▁▁▁▁▁▁▁▁▁▁▁▁▁▁▁▁▁▁`,
+  `"'"'"'"'"'"'"'"'"'"'"'"'"'"'"'"'"'"'"'"'"'"'"'"'"'"'"'"'"'`,
+  "",
+  ` The walls are up. Flawless. The inspector wants to move in.`,
+  ` ▁▁▁▁ sound  ≈≈≈≈ slump  ╍╍╍╍ weak seam  · ·  never printed`,
+  ` ←→ more views  enter next house  r retry  esc menu  q quit`,
+].join("\n")
+
+test "the keys in README.md print the shed, and bring up the report that it shows" {
+  var player = Player {}
+  player.press("\rz" + right)
+
+  // Each turn is pressed about halfway along the wall before it.
+  player.wait_unseen(7 * 4)
+  for turn in 0..23 {
+    player.press([down, left, up, right][turn % 4])
+    player.wait_unseen(7 * [8, 7][turn % 2])
+  }
+
+  player.wait_unseen(2000)
+  expect player.app.job.now == 63 * 20
+  expect player.look().trim_end() == first_report
+}
 
 test "when the mix runs out, the side views show the damage" {
   var player = at_house(:shed)
